@@ -1,0 +1,39 @@
+# Notes
+
+## Open questions
+The brief is silent on these, so each is a decision that the owner may want to change.
+
+- **Whose learners are they?** One site is one school. Every learner gets every published exercise, and every tutor sees every learner's routes. There are no classes.
+- **Which moves did a learner "have"?** Next item and Previous item always, and whichever of the heading, link and field jumps the tutor had switched on when the attempt began.
+- **What is a neglected jump?** A jump is a *shortcut* where it starts a shortest route to the target, and neither Next item nor Previous item does. A learner neglects a jump if they missed more of its shortcuts than they took, over their last 20 ended attempts.
+- **May a learner try again after seeing the answer?** Yes. Those tries count towards their habits too, so the tutor is shown each learner's first try beside their best.
+
+## Rules that must always hold
+Who may see and do what:
+
+- A visitor can only join, sign in or reset a password.
+- A learner practices published exercises, and sees only their own routes and habits.
+- A tutor writes exercises, reads those of other tutors, and sees each learner's routes and habits. Only its author or an admin changes an exercise.
+- An admin is a tutor who also gives out roles. Whoever joins by themselves is a learner.
+- Nobody moves or gives up for someone else, not even a tutor.
+
+Practice:
+
+- The shortest route reaches the target, and no route is shorter.
+- The shortest route uses only the moves that the learner had.
+- Until they finish or give up, a learner isn't told the shortest route, its length, or any item but the target and those they landed on.
+- A move sent from an outdated position is refused, and isn't counted.
+- Each press counts once. No move is taken back, and an attempt that has ended never changes.
+- Editing, unpublishing or deleting an exercise doesn't change an attempt that has begun.
+- Nobody is said to have missed a jump that they didn't have, or any jump on a route that was as short as can be.
+
+## Other rules
+- An attempt starts at the top of the page, just before the first item.
+- A press that finds nothing, such as Next heading after the last heading, leaves the learner where they were and still counts.
+- A tutor can let jumps wrap around the ends of the page. Next item and Previous item never wrap.
+- A position is outdated once any other move has been made, even if that led back to the same item. Giving up from one is refused too.
+- A learner has at most one attempt under way at each exercise. Starting again continues it.
+- The target can't read the same as another item, since a learner couldn't tell which was meant.
+- A page has at most 150 items of 200 characters each, and an attempt at most 1,000 moves.
+- A shortcut counts once in an attempt, however long the learner walked beside it. It isn't missed if they took it in the end, or made another move that was just as good.
+- Tutors can practice too, even on drafts. They're left out of the lists of learners.
