@@ -1,0 +1,34 @@
+// A pretend web page, which is a list of items as a screen reader would meet them.
+
+pub const max_items = 150
+pub const max_label_length = 200
+
+pub type Kind = heading | link | field | text
+
+pub type Label = Text where not it.is_blank() and it.char_count() <= max_label_length
+
+pub data Item { kind: Kind, label: Label }
+
+// Items are numbered from 1, and 0 is the top of the page, where every attempt starts.
+pub type Position = Int where 0 <= it <= max_items
+
+pub const top: Position = 0
+
+// The jumps that the tutor has switched on, and whether they go on past the ends of the page.
+pub data Jumps {
+  headings: Bool = true,
+  links: Bool = true,
+  fields: Bool = true,
+  wrap: Bool = false,
+}
+
+pub data PretendPage { items: List<Item>, target: Position, jumps: Jumps }
+  where 1 <= target <= items.size <= max_items
+
+pub fn PretendPage.target_item(self) -> Item { @items[@target - 1] }
+
+// What a screen reader would say.
+pub fn Item.spoken(self) -> Text { "{@label}, {@kind.name}" }
+
+// How a sentence refers to it.
+pub fn Item.named(self) -> Text { "the {@kind.name} “{@label}”" }

@@ -1,0 +1,18 @@
+// The tutors' list of exercises.
+import extra/data_table
+import ../../src/exercises
+import ./layout { Heading, Shell }
+
+view ExercisesScreen() at "/exercises" in Shell {
+  live rows = await Server.exercises.list()
+  live columns = [
+    data_table.column("title", "Exercise", cell_class: "wrap"),
+    data_table.column("is_published", "Status"),
+    data_table.column("author", "Author"),
+    data_table.column("items", "Items"),
+  ]
+  live table = data_table.table(@rows, row => row.id, @columns)
+
+  <Heading text="Exercises"/>
+  <data_table.Table table={@table} label="Exercises" empty="There are no exercises yet."/>
+}
