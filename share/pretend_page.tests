@@ -9,5 +9,14 @@ pub fn page_of(letters: Str, target: Position, jumps: Jumps = Jumps {}) -> Prete
   PretendPage { items, target, jumps }
 }
 
+// A test's generated parameter, of which every value makes a valid page.
+pub data DrawnPage { before: List<Kind>, target: Kind, after: List<Kind>, jumps: Jumps }
+
+pub fn DrawnPage.page(self) -> PretendPage {
+  before = @before[..min(@before.size, 70)]
+  kinds = before + [@target] + @after[..min(@after.size, 70)]
+  page_of(kinds.map(kind => "{Char(kind.name[0])}").join(""), before.size + 1, jumps: @jumps)
+}
+
 expect page_of("hlft", 2).target_item().spoken() == "l2, link"
 expect page_of("hlft", 3).target_item().named() == "the field “f3”"
