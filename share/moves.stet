@@ -53,6 +53,10 @@ pub fn landing(page: PretendPage, start: Position, move: Move) -> Position {
   require start <= page.items.size
   claim result <= page.items.size
 
+  // Steps alone reach every item, so no page is a dead end, whichever jumps are switched off.
+  claim if move is :next_item and start < page.items.size { result == start + 1 }
+  claim if move is :previous_item and start > 1 { result == start - 1 }
+
   if nearest_stop(page, start, move) is some(found) { return found }
   if not (move.is_jump() and page.jumps.wrap) { return start }
   other_end = if move.is_forward { 0 } else { page.items.size + 1 }

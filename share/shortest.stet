@@ -1,0 +1,148 @@
+// Finds a shortest route to a page's target, among the moves that the page offers.
+import ./moves { Move, landing, position_after }
+import ./pretend_page { Position, PretendPage, max_items, top }
+
+pub type Distance = Int where 0 <= it <= max_items
+
+pub fn route(page: PretendPage) -> List<Move> {
+  claim position_after(page, result) == page.target
+  claim every move in result { move.is_offered(page.jumps) }
+
+  // It never tells a learner to press a button that was switched off.
+  claim every move in result {
+    (page.jumps.headings or move.seeks != :heading)
+      and (page.jumps.links or move.seeks != :link)
+      and (page.jumps.fields or move.seeks != :field)
+  }
+
+  // `no_route_is_shorter` rests on this.
+  claim result.size <= distances(page)[top]
+
+  left = distances(page)
+  var taken = List<Move>(), position = top
+  while position != page.target {
+    invariant position == position_after(page, taken)
+    invariant taken.size + left[position] <= left[top]
+    invariant every move in taken { move.is_offered(page.jumps) }
+    decreases left[position]
+
+    move = best_move(page, left, position)
+    position = landing(page, position, move)
+    taken.push(move)
+  }
+
+  taken
+}
+
+pub proof fn no_route_is_shorter(page: PretendPage, other: [Move]) {
+  require every move in other { move.is_offered(page.jumps) }
+  require position_after(page, other) == page.target
+  claim route(page).size <= other.size
+
+  gains_at_most_one_a_move(page, distances(page), other)
+}
+
+// Whether this move starts a shortest route from `position`. `left` is the page's `distances`.
+pub fn gets_closer(page: PretendPage, left: [Distance], position: Position, move: Move) -> Bool {
+  require position <= page.items.size < left.size
+
+  move.is_offered(page.jumps) and left[landing(page, position, move)] < left[position]
+}
+
+// The fewest moves to the target from each position. They begin as the cost of walking there item
+// by item, and are lowered until no move improves any of them.
+pub fn distances(page: PretendPage) -> List<Distance> {
+  claim result.size == page.items.size + 1 and result[page.target] == 0
+  claim every position in 0..result.size { can_get_closer(page, result, position) }
+  claim every position in 0..result.size { is_settled(page, result, position) }
+
+  var left =
+    List.filled_by(page.items.size + 1, position => Distance((position - page.target).abs()))
+  loop {
+    invariant left.size == page.items.size + 1 and left[page.target] == 0
+    invariant every position in 0..left.size { can_get_closer(page, left, position) }
+    decreases left.sum()
+
+    if not lower_all(page, edit left) { return left }
+  }
+}
+
+// Returns whether it lowered any. Most routes run down the page, so going up it takes fewer rounds.
+fn lower_all(page: PretendPage, edit left: List<Distance>) -> Bool {
+  proved require left.size == page.items.size + 1 and left[page.target] == 0
+  proved require every position in 0..left.size { can_get_closer(page, left, position) }
+  claim left.size == page.items.size + 1 and left[page.target] == 0
+  claim every position in 0..left.size { can_get_closer(page, left, position) }
+  claim result or every position in 0..left.size { is_settled(page, left, position) }
+  claim if result { left.sum() < old left.sum() }
+
+  var has_lowered = false
+  for position in reverse 0..page.items.size + 1 {
+    invariant left.size == page.items.size + 1 and left[page.target] == 0
+    invariant every other in 0..left.size { can_get_closer(page, left, other) }
+    invariant has_lowered or every done in position + 1..left.size { is_settled(page, left, done) }
+    invariant left.sum() + Int(has_lowered) <= old left.sum()
+
+    by_best_move = left[landing(page, position, best_move(page, left, position))] + 1
+    if by_best_move < left[position] {
+      left[position] = by_best_move
+      has_lowered = true
+    }
+  }
+
+  has_lowered
+}
+
+// The offered move that lands nearest the target. A tie goes to Next item, as the plainest.
+fn best_move(page: PretendPage, left: [Distance], position: Position) -> Move {
+  require position <= page.items.size < left.size
+  claim result.is_offered(page.jumps)
+  claim every other: Move {
+    if other.is_offered(page.jumps) {
+      left[landing(page, position, result)] <= left[landing(page, position, other)]
+    }
+  }
+
+  var best = Move.next_item
+  for done, move in Move.all {
+    invariant best.is_offered(page.jumps)
+    invariant every other in Move.all[..done] {
+      if other.is_offered(page.jumps) {
+        left[landing(page, position, best)] <= left[landing(page, position, other)]
+      }
+    }
+
+    if not move.is_offered(page.jumps) { continue }
+    if left[landing(page, position, move)] < left[landing(page, position, best)] { best = move }
+  }
+
+  best
+}
+
+// ## The proof
+
+spec fn can_get_closer(page: PretendPage, left: [Distance], position: Position) -> Bool {
+  require position <= page.items.size < left.size
+
+  position == page.target or any move: Move { gets_closer(page, left, position, move) }
+}
+
+// No move from here gains more than one.
+spec fn is_settled(page: PretendPage, left: [Distance], position: Position) -> Bool {
+  require position <= page.items.size < left.size
+
+  every move: Move {
+    if move.is_offered(page.jumps) { left[position] <= left[landing(page, position, move)] + 1 }
+  }
+}
+
+proof fn gains_at_most_one_a_move(page: PretendPage, left: [Distance], taken: [Move]) {
+  require left.size == page.items.size + 1
+  require every position in 0..left.size { is_settled(page, left, position) }
+  require every move in taken { move.is_offered(page.jumps) }
+  claim left[top] <= left[position_after(page, taken)] + taken.size
+
+  if taken.size > 0 {
+    gains_at_most_one_a_move(page, left, taken[..taken.size - 1])
+  }
+}
