@@ -1,7 +1,9 @@
+import calls { Edit }
 import server/access_test { Customer }
-import server/scenarios { anonymous }
+import server/scenarios { TestClient, anonymous }
 import server/two_worlds
 import ./account { joined, signed_in }
+import ./exercises { Details, as_seen, library, publish }
 import ./main { play }
 import ./people { invited }
 
@@ -43,6 +45,7 @@ fn set_up_users(name: Str) -> Customer {
   expect signed_out.post("/_calls/sign_out", "").status() == 204
   ((clerk, _), (leaver, leaver_id)) =
     (invited("clerk-{name}", :tutor), invited("left-{name}", :tutor))
+  _ = write_exercises(admin)
   Customer {
     people: [user],
     staff: [copy admin, copy clerk],  // They may see every user's data.
@@ -50,4 +53,18 @@ fn set_up_users(name: Str) -> Customer {
     refused: [(signed_out, "/_calls/account/my_name"), (clerk, only_for_admins)],
     leavers: [(leaver, admin.new_call(Server.people.set_disabled(leaver_id, true)))],
   }
+}
+
+// Returns the id of one that's left published.
+fn write_exercises(tutor: TestClient) -> Text {
+  id = publish(tutor, library)
+  _ = tutor.send(Server.exercises.update(id, Edit.of(library, Details {
+    ..library,
+    title: "Books",
+  })))
+
+  spare = tutor.send(Server.exercises.duplicate(id))
+  tutor.send(Server.exercises.set_published(as_seen(tutor, spare), false))
+  tutor.send(Server.exercises.delete(as_seen(tutor, spare)))
+  id
 }

@@ -1,13 +1,38 @@
 // What tutors do with exercises.
+import calls { Edit, Seen }
 import fields
-import server/backend { Staff }
+import unicode
+import server/backend { Staff, Tx }
+import ../share/page_text
+import ../share/pretend_page { Item, Jumps, PretendPage }
 import ./access
 import ./account
-import ./state { State }
+import ./state { Content, Exercise, Instructions, State, Title }
 
 pub data ExerciseRow { id: Text, title: Text, author: Text, items: Int, is_published: Bool }
 
 pub ExerciseRow is fields.Fields
+
+// What a tutor's decision to publish or delete rests on.
+pub data ShownExercise {
+  key id: Text,
+  title: Text,
+  instructions: Text,
+  page: PretendPage,
+  is_published: Bool,
+}
+
+pub data ExerciseSheet { exercise: ShownExercise, author: Text, may_change: Bool }
+
+// The editor's fields. `lines` is the page as text, and `target` is one of those lines, so that the
+// target stays the same item when others are added above it.
+pub data Details {
+  title: Title,
+  instructions: Instructions = "",
+  lines: Text,
+  target: Text,
+  jumps: Jumps = Jumps {},
+}
 
 export query list(tutor: Staff, db: State) -> List<ExerciseRow> {
   access.all_exercises(db, tutor).map(((id, exercise)) => ExerciseRow {
@@ -17,4 +42,95 @@ export query list(tutor: Staff, db: State) -> List<ExerciseRow> {
     items: exercise.content.page.items.size,
     is_published: exercise.is_published,
   })
+}
+
+export query sheet(tutor: Staff, db: State, id: Text) -> ExerciseSheet {
+  saved = access.exercise(db, tutor, id)
+  ExerciseSheet {
+    exercise: shown(id, saved),
+    author: account.name_of(db, saved.author_id),
+    may_change: access.may_change(tutor, saved),
+  }
+}
+
+export query to_edit(tutor: Staff, db: State, id: Text) -> Details {
+  details_of(access.exercise_to_change(db, tutor, id).content)
+}
+
+// Saves a draft, and returns its id.
+export mutation add(tutor: Staff, edit db: State, edit tx: Tx, details: Details) -> Text {
+  id = tx.new_id()
+  db.exercises.insert(id, Exercise { author_id: tutor.id, content: content_of(details) })
+  id
+}
+
+export mutation update(tutor: Staff, edit db: State, id: Text, change: Edit<Details>) -> Details {
+  var saved = access.exercise_to_change(db, tutor, id)
+  saved.content = content_of(change.over(details_of(saved.content)))
+  db.exercises.put(id, saved)
+  details_of(saved.content)
+}
+
+// Gives the tutor a draft of their own, as for a second target on one page, and returns its id.
+export mutation duplicate(tutor: Staff, edit db: State, edit tx: Tx, id: Text) -> Text {
+  var content = access.exercise(db, tutor, id).content
+  if Title.of("Copy of {content.title}") is some(title) { content.title = title }
+  copy_id = tx.new_id()
+  db.exercises.insert(copy_id, Exercise { author_id: tutor.id, content })
+  copy_id
+}
+
+export mutation set_published(
+  tutor: Staff,
+  edit db: State,
+  seen: Seen<ShownExercise>,
+  is_published: Bool,
+) {
+  id = seen.value.id
+  saved = access.exercise_to_change(db, tutor, id)
+  seen.check_unchanged(shown(id, saved))
+  db.exercises.put(id, Exercise { ..saved, is_published })
+}
+
+export mutation delete(tutor: Staff, edit db: State, seen: Seen<ShownExercise>) {
+  id = seen.value.id
+  seen.check_unchanged(shown(id, access.exercise_to_change(db, tutor, id)))
+  db.exercises.remove(id)
+}
+
+fn shown(id: Str, saved: Exercise) -> ShownExercise {
+  Content { title, instructions, page } = saved.content
+  ShownExercise { id, title, instructions, page, is_published: saved.is_published }
+}
+
+fn details_of(content: Content) -> Details {
+  Details {
+    title: content.title,
+    instructions: content.instructions,
+    lines: page_text.write(content.page.items),
+    target: page_text.line_of(content.page.target_item()),
+    jumps: content.page.jumps,
+  }
+}
+
+pub fn content_of(details: Details) -> Content {
+  items = page_text.parse(details.lines) catch mistake {
+    fail calls.invalid(mistake.message, field: "lines")
+  }
+
+  target = page_text.position_of(items, details.target)
+    else fail calls.invalid("Choose one of the page's items as the target.", field: "target")
+  if items.count(item => sounds_like(item, items[target - 1])) > 1 {
+    fail calls.invalid(
+      "Another item reads the same as the target. Reword one of them.",
+      field: "target",
+    )
+  }
+
+  page = PretendPage { items, target, jumps: details.jumps }
+  Content { title: details.title, instructions: details.instructions, page }
+}
+
+fn sounds_like(a: Item, b: Item) -> Bool {
+  a.kind == b.kind and unicode.name_key(a.label) == unicode.name_key(b.label)
 }

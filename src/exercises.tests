@@ -1,7 +1,42 @@
 import test_tabs { css }
-import server/scenarios { anonymous }
+import server/scenarios { TestClient, anonymous }
 import ./account { joined, signed_in }
 import ./main { play }
+import ./people { invited }
+
+// The only shortest route is Next heading twice and then Next link. Item by item, it takes 9 moves.
+pub const library = Details {
+  title: "Library",
+  instructions: "Find out how to renew a book.",
+  lines: """
+    link: Home
+    link: Events
+    link: Contact
+    heading: Welcome
+    link: News
+    text: We open at nine.
+    heading: Borrowing
+    text: Loans last three weeks.
+    link: Renew
+    link: Fines
+    link: Privacy
+    field: Search
+    link: Help
+    """,
+  target: "link: Renew",
+  jumps: Jumps { fields: false },
+}
+
+pub fn as_seen(tutor: TestClient, id: Str) -> Seen<ShownExercise> {
+  Seen.of(tutor.send(Server.exercises.sheet(id)).exercise)
+}
+
+// Returns the new exercise's id.
+pub fn publish(tutor: TestClient, details: Details) -> Text {
+  id = tutor.send(Server.exercises.add(details))
+  tutor.send(Server.exercises.set_published(as_seen(tutor, id), true))
+  id
+}
 
 test "only tutors get the list of exercises, which starts empty" with scenarios, test_tabs {
   play(() => {
@@ -10,4 +45,46 @@ test "only tutors get the list of exercises, which starts empty" with scenarios,
     expect joined("ann").send(Server.exercises.list()) fails e and e.kind is :forbidden
     expect anonymous().send(Server.exercises.list()) fails e and e.kind is :signed_out
   })
+}
+
+test "another tutor can copy an exercise, but only its author or an admin changes it"
+    with scenarios {
+  play(() => {
+    ((tess, _), (tom, _)) = (invited("tess", :tutor), invited("tom", :tutor))
+    id = publish(tess, library)
+    (seen, renaming) = (as_seen(tom, id), Edit.of(library, Details { ..library, title: "Books" }))
+    expect not tom.send(Server.exercises.sheet(id)).may_change
+    expect tom.send(Server.exercises.update(id, renaming)) fails e and e.kind is :forbidden
+    expect tom.send(Server.exercises.set_published(seen, false)) fails e and e.kind is :forbidden
+    expect tom.send(Server.exercises.delete(seen)) fails e and e.kind is :forbidden
+
+    _ = tom.send(Server.exercises.duplicate(id))
+    _ = signed_in("admin").send(Server.exercises.update(id, renaming))
+    expect tom.send(Server.exercises.list()).map(it => "{it.title}, {it.author}, {it.is_published}")
+      == ["Books, tess, true", "Copy of Library, tom, false"]
+  })
+}
+
+test "an exercise isn't saved, published or deleted from a screen that's behind" with scenarios {
+  play(() => {
+    tutor = signed_in("admin")
+    id = tutor.send(Server.exercises.add(library))
+    seen = as_seen(tutor, id)
+    _ = tutor.send(Server.exercises.update(id, Edit.of(library, Details { ..library, title: "A" })))
+    late_edit = Edit.of(library, Details { ..library, title: "B" })
+    expect tutor.send(Server.exercises.update(id, late_edit)) fails e
+      and e.code == "changed_elsewhere"
+    expect tutor.send(Server.exercises.set_published(seen, true)) fails e
+      and e.code == "changed_elsewhere"
+    expect tutor.send(Server.exercises.delete(seen)) fails e and e.code == "changed_elsewhere"
+  })
+}
+
+test "the target has to be one item of the page, which no other sounds like" {
+  expect content_of(library).page.target == 9
+  expect content_of(Details { ..library, lines: "h: Renew\n{library.lines}" }).page.target == 10
+  expect content_of(Details { ..library, target: "field: Renew" }) fails e
+    and e.message.contains("Choose one of the page's items")
+  expect content_of(Details { ..library, lines: "{library.lines}\nl: RENEW" }) fails e
+    and e.message.contains("reads the same")
 }
