@@ -93,7 +93,14 @@ fn lower_all(page: PretendPage, edit left: List<Distance>) -> Bool {
   has_lowered
 }
 
-// The offered move that lands nearest the target. A tie goes to Next item, as the plainest.
+// Of two moves that are equally good, the later one here is suggested. Going by headings is the
+// habit most worth learning, and makes a route easy to remember.
+const least_preferred_first: List<Move> = [
+  :previous_item, :previous_link, :previous_field, :previous_heading,
+  :next_item, :next_link, :next_field, :next_heading,
+]
+
+// The offered move that lands nearest the target.
 fn best_move(page: PretendPage, left: [Distance], position: Position) -> Move {
   require position <= page.items.size < left.size
   claim result.is_offered(page.jumps)
@@ -104,16 +111,16 @@ fn best_move(page: PretendPage, left: [Distance], position: Position) -> Move {
   }
 
   var best = Move.next_item
-  for done, move in Move.all {
+  for done, move in least_preferred_first {
     invariant best.is_offered(page.jumps)
-    invariant every other in Move.all[..done] {
+    invariant every other in least_preferred_first[..done] {
       if other.is_offered(page.jumps) {
         left[landing(page, position, best)] <= left[landing(page, position, other)]
       }
     }
 
     if not move.is_offered(page.jumps) { continue }
-    if left[landing(page, position, move)] < left[landing(page, position, best)] { best = move }
+    if left[landing(page, position, move)] <= left[landing(page, position, best)] { best = move }
   }
 
   best

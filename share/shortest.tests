@@ -6,7 +6,11 @@ test "the route changes with the jumps that are switched on" {
   expect route(page_of(letters, 8, jumps: Jumps { fields: false }))
     == [:next_heading, :next_item, :next_item, :next_item]
   expect route(page_of(letters, 8, jumps: Jumps { fields: false, headings: false }))
-    == List.filled(8, Move.next_item)
+    == List.filled(3, Move.next_link) + List.filled(5, Move.next_item)
+}
+
+test "of routes that tie, it suggests the one by headings" {
+  expect route(page_of("llhlthtl", 8)) == [:next_heading, :next_heading, :next_link]
 }
 
 test "it can be quicker to overshoot and come back" {
