@@ -25,6 +25,9 @@ pub data Jumps {
 pub data PretendPage { items: List<Item>, target: Position, jumps: Jumps }
   where 1 <= target <= items.size <= max_items
 
+// There's none at the top of the page.
+pub fn PretendPage.item_at(self, position: Position) -> Item? { @items.get(position - 1) }
+
 pub fn PretendPage.target_item(self) -> Item { @items[@target - 1] }
 
 // What a screen reader would say.

@@ -9,6 +9,22 @@
 h1, h2, h3, p, li { overflow-wrap: anywhere }
 
 .short-form { max-width: 32rem }
+.parts { gap: 2rem }
+
+/* A pretend page, drawn to look a little like a real one. */
+.outline { margin: 0; padding: 0.5rem; list-style: ""; border: 1px solid var(--border); border-radius: var(--radius); background: var(--card) }
+.outline > li { display: flex; flex-wrap: wrap; align-items: center; gap: 0.25rem 0.6rem; margin: 0; padding: 0.3rem 0.6rem; border-radius: var(--radius); color: var(--muted-foreground) }
+.outline .spoken { flex: 1 1 10rem }
+.outline .label { color: var(--foreground) }
+.outline .is-heading:not(:first-child) { margin-top: 0.6rem }
+.outline .is-heading .label { font-size: 1.15em; font-weight: 700 }
+.outline .is-link .label { color: var(--primary-text) }
+.outline .is-field .label { padding: 0.1rem 0.5rem; border: 1px solid var(--input); border-radius: 4px }
+.outline .is-target { outline: 2px solid var(--warning) }
+
+.route { display: grid; gap: 0.5rem; margin: 0; padding-inline-start: 2.25em }
+.route > li { margin: 0 }
+.route > li::marker { color: var(--primary-text); font-weight: 700 }
 
 .sign-in { width: 100%; max-width: 24rem; margin-inline: auto }
 .signed-out { visibility: hidden }

@@ -4,7 +4,7 @@ import ./account { joined, signed_in }
 import ./main { play }
 import ./people { invited }
 
-// The only shortest route is Next heading twice and then Next link. Item by item, it takes 9 moves.
+// A shortest route is Next heading twice and then Next link. Item by item, it takes 9 moves.
 pub const library = Details {
   title: "Library",
   instructions: "Find out how to renew a book.",
@@ -87,4 +87,30 @@ test "the target has to be one item of the page, which no other sounds like" {
     and e.message.contains("Choose one of the page's items")
   expect content_of(Details { ..library, lines: "{library.lines}\nl: RENEW" }) fails e
     and e.message.contains("reads the same")
+}
+
+// ## Through the page
+
+test "a tutor reads an exercise, publishes it, copies it and deletes the copy"
+    with scenarios, test_tabs {
+  play(() => {
+    tutor = signed_in("admin")
+    _ = tutor.send(Server.exercises.add(library))
+    tab = tutor.open_tab("/exercises")
+    expect tab.texts(css("td")) == ["Library", "Draft", "Admin", "13"]
+
+    tab.click("Library")
+    expect tab.is_visible("3 moves. Item by item, it takes 9.")
+    expect tab.texts(css(".directions li"))
+      == ["Next heading twice, to the heading “Borrowing”.", "Next link, to the link “Renew”."]
+    expect tab.count(css(".outline li")) == 13
+    expect tab.texts(css(".is-target")) == ["Renew, link Target"]
+
+    tab.click("Publish")
+    tab.click("Make a copy")
+    expect tab.texts(css("h1")) == ["Copy of Library"]
+    tab.click("Delete")
+    tab.click("Delete it")
+    expect tab.texts(css("td")) == ["Library", "Published", "Admin", "13"]
+  })
 }

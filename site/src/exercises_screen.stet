@@ -14,5 +14,14 @@ view ExercisesScreen() at "/exercises" in Shell {
   live table = data_table.table(@rows, row => row.id, @columns)
 
   <Heading text="Exercises"/>
-  <data_table.Table table={@table} label="Exercises" empty="There are no exercises yet."/>
+  <data_table.Table table={@table} label="Exercises" empty="There are no exercises yet.">
+    view cell(row, field) {
+      match field {
+        "title" => <a href="/exercises/{row.id}">{row.title}</a>
+        "is_published" if row.is_published => <span class="badge success">"Published"</span>
+        "is_published" => <span class="badge">"Draft"</span>
+        else => "{@table.cell_text(row, field)}"
+      }
+    }
+  </data_table.Table>
 }
