@@ -3,7 +3,12 @@
 pub const max_items = 150
 pub const max_label_length = 200
 
-pub type Kind = heading | link | field | text
+pub table Kind | label: Str {
+  heading      | "Heading"
+  link         | "Link"
+  field        | "Field"
+  text         | "Text"
+}
 
 pub type Label = Text where not it.is_blank() and it.char_count() <= max_label_length
 
@@ -31,7 +36,7 @@ pub fn PretendPage.item_at(self, position: Position) -> Item? { @items.get(posit
 pub fn PretendPage.target_item(self) -> Item { @items[@target - 1] }
 
 // What a screen reader would say.
-pub fn Item.spoken(self) -> Text { "{@label}, {@kind.name}" }
+pub fn Item.spoken(self) -> Text { "{@kind.label}: {@label}" }
 
 // How a sentence refers to it.
-pub fn Item.named(self) -> Text { "the {@kind.name} “{@label}”" }
+pub fn Item.named(self) -> Text { "the {@kind.name} “{@label.strip_suffix(".") else @label}”" }

@@ -18,5 +18,5 @@ pub fn DrawnPage.page(self) -> PretendPage {
   page_of(kinds.map(kind => "{Char(kind.name[0])}").join(""), before.size + 1, jumps: @jumps)
 }
 
-expect page_of("hlft", 2).target_item().spoken() == "l2, link"
+expect page_of("hlft", 2).target_item().spoken() == "Link: l2"
 expect page_of("hlft", 3).target_item().named() == "the field “f3”"

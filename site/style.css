@@ -9,7 +9,14 @@
 h1, h2, h3, p, li { overflow-wrap: anywhere }
 
 .short-form { max-width: 32rem }
+.editor { max-width: none }
+.editor > .columns { --gap: 3rem }
+.editor .stack { --gap: 1rem }
+.page-text { min-height: 14rem }
+
+/* A column of sections, each ruled like one that stands alone. */
 .parts { gap: 2rem }
+.parts > section { padding-top: 0.85rem; border-top: 2px solid var(--foreground) }
 
 /* A pretend page, drawn to look a little like a real one. */
 .outline { margin: 0; padding: 0.5rem; list-style: ""; border: 1px solid var(--border); border-radius: var(--radius); background: var(--card) }

@@ -104,7 +104,7 @@ test "a tutor reads an exercise, publishes it, copies it and deletes the copy"
     expect tab.texts(css(".directions li"))
       == ["Next heading twice, to the heading “Borrowing”.", "Next link, to the link “Renew”."]
     expect tab.count(css(".outline li")) == 13
-    expect tab.texts(css(".is-target")) == ["Renew, link Target"]
+    expect tab.texts(css(".is-target")) == ["Link: Renew Target"]
 
     tab.click("Publish")
     tab.click("Make a copy")
@@ -112,5 +112,45 @@ test "a tutor reads an exercise, publishes it, copies it and deletes the copy"
     tab.click("Delete")
     tab.click("Delete it")
     expect tab.texts(css("td")) == ["Library", "Published", "Admin", "13"]
+  })
+}
+
+test "the editor's preview follows the page and its jumps, and saves what it showed"
+    with scenarios, test_tabs {
+  play(() => {
+    tab = signed_in("admin").open_tab("/exercises")
+    tab.click("New exercise")
+    tab.type("Title", "Library")
+    tab.type("The page", library.lines)
+    expect tab.is_visible("Choose a target to see the route to it.")
+    tab.type(css("select"), "field: Search")
+    expect tab.is_visible("1 move. Item by item, it takes 12.")
+    tab.click("By field")
+    expect tab.is_visible("6 moves. Item by item, it takes 12.")
+    tab.click("Jumps wrap around the ends of the page")
+    expect tab.is_visible("2 moves. Item by item, it takes 12.")
+
+    tab.click("Save")
+    expect tab.texts(css("h1")) == ["Library"]
+    expect tab.is_visible("Jumps by heading and link, which wrap around the ends of the page.")
+    expect tab.texts(css(".directions li"))
+      == ["Previous link, to the link “Help”.", "Previous item, to the field “Search”."]
+  })
+}
+
+test "a mistake in an edit is explained, and the target follows its item"
+    with scenarios, test_tabs {
+  play(() => {
+    tutor = signed_in("admin")
+    tab = tutor.open_tab("/exercises/{publish(tutor, library)}")
+    tab.click("Edit")
+    tab.type("The page", "Cookies\n{library.lines}")
+    tab.click("Save")
+    expect tab.has_text(css(".field-error"), "Line 1, “Cookies”, has to begin with")
+
+    tab.type("The page", "t: Cookies\n{library.lines}")
+    tab.click("Save")
+    expect tab.texts(css("h1")) == ["Library"]
+    expect tab.is_visible("3 moves. Item by item, it takes 10.")
   })
 }

@@ -82,5 +82,6 @@ view AuthorButtons(exercise: ShownExercise) {
   >
     if exercise.is_published { "Unpublish" } else { "Publish" }
   </button>
+  <a class="button" href="/exercises/{exercise.id}/edit">"Edit"</a>
   <button on.click={await delete()}>"Delete"</button>
 }

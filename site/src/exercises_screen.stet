@@ -13,7 +13,9 @@ view ExercisesScreen() at "/exercises" in Shell {
   ]
   live table = data_table.table(@rows, row => row.id, @columns)
 
-  <Heading text="Exercises"/>
+  <header>
+    <Heading text="Exercises"/><a class="button primary" href="/exercises/new">"New exercise"</a>
+  </header>
   <data_table.Table table={@table} label="Exercises" empty="There are no exercises yet.">
     view cell(row, field) {
       match field {
