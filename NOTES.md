@@ -35,5 +35,5 @@ Practice:
 - A learner has at most one attempt under way at each exercise. Starting again continues it.
 - The target can't read the same as another item, since a learner couldn't tell which was meant.
 - A page has at most 150 items of 200 characters each, and an attempt at most 1,000 moves.
-- A shortcut counts once in an attempt, however long the learner walked beside it. It isn't missed if they took it in the end, or made another move that was just as good.
+- A shortcut counts once in an attempt, however long the learner walked beside it. It isn't missed if they took it in the end, or made another move that was just as good. If two jumps would have done, only the one that the app suggests is missed.
 - Tutors can practice too, even on drafts. They're left out of the lists of learners.

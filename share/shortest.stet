@@ -101,7 +101,7 @@ const least_preferred_first: List<Move> = [
 ]
 
 // The offered move that lands nearest the target.
-fn best_move(page: PretendPage, left: [Distance], position: Position) -> Move {
+pub fn best_move(page: PretendPage, left: [Distance], position: Position) -> Move {
   require position <= page.items.size < left.size
   claim result.is_offered(page.jumps)
   claim every other: Move {
