@@ -1,0 +1,79 @@
+// One learner's try at one exercise, and how a move or giving up changes it.
+import calls
+import ../share/moves { Move, end_of }
+import ../share/pretend_page { PretendPage }
+import ../share/shortest
+import ./habits { Tally }
+import ./state { Content }
+
+pub const max_moves = 1_000
+
+// This is worked out once, as the attempt ends, so that a report needn't search any pages.
+pub data Outcome { is_reached: Bool, fewest: Int, tallies: List<Tally> }
+
+// It has its own copy of the exercise, so that no later edit moves the page under the learner, or
+// judges them by jumps that they never had. There's no `outcome` while it's under way.
+pub data Attempt {
+  exercise_id: Text,
+  content: Content,
+  started: Moment,
+  route: List<Move> = [],
+  outcome: Outcome? = none,
+} where route.size <= max_moves and route.all(move => move.is_offered(content.page.jumps))
+
+// `moves_seen` is how many moves the learner's screen showed. That tells an outdated position even
+// if later moves have led back to the same item, and it gives away nothing about the page.
+pub fn Attempt.after_move(self, moves_seen: Int, move: Move) -> Attempt {
+  spec page = @content.page
+  claim succeeds
+    == (@outcome is none
+      and moves_seen == @route.size
+      and move.is_offered(page.jumps)
+      and @route.size < max_moves)
+  claim if succeeds {
+    result.route == @route + [move] and result.content == @content
+  }
+
+  claim if succeeds {
+    (result.outcome is not none) == (moves.position_after(page, result.route) == page.target)
+  }
+
+  @check_up_to_date(moves_seen)
+  if not move.is_offered(@content.page.jumps) {
+    fail calls.invalid("{move.label} is switched off in this exercise.")
+  }
+
+  if @route.size >= max_moves {
+    fail calls.invalid(
+      "This attempt has no room for more moves. Give up to see the shortest route."
+    )
+  }
+
+  route = @route + [move]
+  has_arrived = end_of(@content.page, route) == @content.page.target
+  outcome = if has_arrived { some(outcome_of(@content.page, route, true)) } else { none }
+  Attempt { ..self, route, outcome }
+}
+
+pub fn Attempt.given_up(self, moves_seen: Int) -> Attempt {
+  claim succeeds == (@outcome is none and moves_seen == @route.size)
+  claim if succeeds {
+    result.route == @route and result.outcome?.is_reached == false
+  }
+
+  @check_up_to_date(moves_seen)
+  Attempt { ..self, outcome: outcome_of(@content.page, @route, false) }
+}
+
+fn Attempt.check_up_to_date(self, moves_seen: Int) {
+  if @outcome is not none { fail calls.invalid("This attempt has already ended.") }
+  if moves_seen != @route.size {
+    fail calls.invalid(
+      "You had already moved on, perhaps in another window, so that press wasn't counted."
+    )
+  }
+}
+
+fn outcome_of(page: PretendPage, route: [Move], is_reached: Bool) -> Outcome {
+  Outcome { is_reached, fewest: shortest.route(page).size, tallies: habits.of_route(page, route) }
+}
