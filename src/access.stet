@@ -1,9 +1,13 @@
 // Who may see and do what. Queries and mutations get their rows from these functions, and don't
 // test the user themselves. Only a tutor or an admin can be passed as `Staff`.
 import calls
-import server/backend { Staff }
+import server/backend { Staff, User }
+import server/private_rows { Private }
+import ./attempt { Attempt }
 import ./roles { Role }
 import ./state { Exercise, State }
+
+fn is_tutor(user: User) -> Bool { user.role >= Role.tutor.rank() }
 
 // ## Exercises
 
@@ -27,4 +31,40 @@ pub fn exercise_to_change(db: State, tutor: Staff, id: Str) -> Exercise {
   }
 
   saved
+}
+
+// A learner can't tell a draft from an exercise that doesn't exist.
+pub fn exercise_to_practice(db: State, user: User, id: Str) -> Exercise {
+  if db.exercises.get(id) is some(saved) and (saved.is_published or is_tutor(user)) { return saved }
+  fail calls.not_found("That exercise isn't available any more.")
+}
+
+// ## Attempts
+
+// The only way to look inside a saved attempt. It's none for any other learner.
+pub fn opened(user: User, stored: Private<Attempt>) -> read Attempt? {
+  from stored
+
+  claim (result is not none) == (stored.owner == user.id or user.role >= Role.tutor.rank())
+
+  stored.read(private_rows.read_as(if is_tutor(user) { stored.owner } else { user.id }))
+}
+
+pub fn attempt_of(db: State, user: User, learner_id: Str, number: Int) -> Attempt {
+  if db.attempts.get((learner_id, number)) is some(stored) and opened(user, stored) is some(found) {
+    return found
+  }
+
+  fail calls.not_found("There's no such attempt.")
+}
+
+// A learner's attempts at one exercise, oldest first, each with its number.
+pub fn attempts_at(
+  db: State,
+  user: User,
+  learner_id: Str,
+  exercise_id: Str,
+) -> List<(Int, Attempt)> {
+  rows = db.attempts.all_with_key(it => it.by_exercise, (exercise_id, learner_id)).to_list()
+  rows.filter_map(((key, stored)) => some((key.1, copy (try opened(user, stored)))))
 }

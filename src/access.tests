@@ -6,6 +6,7 @@ import ./account { joined, signed_in }
 import ./exercises { Details, as_seen, library, publish }
 import ./main { play }
 import ./people { invited }
+import ./practice { walk }
 
 // This fails if a user can see or change what's another's, or use what's only for staff. It finds
 // each export by itself. If the app is meant to share something, list that here.
@@ -14,6 +15,7 @@ test "each route keeps users apart" with scenarios {
   access_test.run(play, set_up_users, [
     :shared("/_calls/account/join"),
     :shared("/_calls/reset/*"),
+    :shared_input("/_calls/practice/start", "exercise_id"),  // Exercises are for every learner.
   ])
 }
 
@@ -45,7 +47,9 @@ fn set_up_users(name: Str) -> Customer {
   expect signed_out.post("/_calls/sign_out", "").status() == 204
   ((clerk, _), (leaver, leaver_id)) =
     (invited("clerk-{name}", :tutor), invited("left-{name}", :tutor))
-  _ = write_exercises(admin)
+  exercise_id = write_exercises(admin)
+  user.send(Server.practice.give_up(walk(user, exercise_id, [:next_link]), 1))
+  _ = (walk(user, exercise_id, []), walk(leaver, exercise_id, []))
   Customer {
     people: [user],
     staff: [copy admin, copy clerk],  // They may see every user's data.

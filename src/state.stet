@@ -1,9 +1,11 @@
 // What the server saves, and the rules that it follows. Rows are held in memory, and each change is
 // synced to a log on disk before the reply is sent.
 import server/members
+import server/private_rows { Private }
 import server/saved_state
 import server/store
 import ../share/pretend_page { PretendPage }
+import ./attempt { Attempt }
 import ./roles { Role }
 
 // A form shows the message that follows each `where`.
@@ -20,10 +22,24 @@ pub data Content { title: Title, instructions: Instructions, page: PretendPage }
 
 pub data Exercise { author_id: Text, content: Content, is_published: Bool = false }
 
+// A learner's id, and which of their attempts it is, from 1.
+pub type AttemptKey = (Text, Int)
+
+// The key is an exercise's id and a learner's.
+pub data AttemptIndexes { by_exercise: store.Index<(Text, Text)> }
+
+pub AttemptIndexes is store.Indexes<AttemptKey, Private<Attempt>> {
+  fn add_keys(edit self, _key: AttemptKey, stored: Private<Attempt>) {
+    @by_exercise.add((stored.read_for_index(@by_exercise).exercise_id, stored.owner))
+  }
+}
+
 pub type State {
   // By user id. Show these to others, and not email addresses.
   pub names: store.Table<Text, UserName> = store.Table(),
   pub exercises: store.Table<Text, Exercise> = store.Table(),  // by id
+  pub attempts: store.Table<AttemptKey, Private<Attempt>, store.InMemory, AttemptIndexes> =
+    store.Table(),
 }
 
 pub State is store.Tables
@@ -48,7 +64,7 @@ pub State is saved_state.Stored {
   // This runs after every change, whichever mutation, job or sign-up made it. If a rule is broken,
   // nothing is saved. state.tests breaks each on purpose.
   fn rules(before: State, after: State, edit tx: saved_state.Tx) {
-    State { names, exercises } = after
+    State { names, exercises, attempts } = after
 
     only_own_name = names.all_changes(before.names, (member_id, _, _) => member_id == tx.user_id)
     tx.guard_rule(
@@ -66,5 +82,40 @@ pub State is saved_state.Stored {
 
     kept_by_author = tx.keeps_rule("only its author or an admin changes an exercise", by_author)
     proved require kept_by_author
+
+    by_learner = attempts.all_changes(before.attempts, (key, _, new_row) => {
+      key.0 == tx.user_id and new_row?.owner == tx.user_id
+    })
+
+    kept_by_learner =
+      tx.keeps_rule("only its learner changes an attempt, and nobody removes one", by_learner)
+    proved require kept_by_learner
+
+    reader = private_rows.read_as(tx.user_id)
+    in_order = attempts.all_changes(before.attempts, (_, old_row, new_row) => {
+      later = new_row?.read(reader) else return false
+      if old_row is none { return is_fresh_start(before, later, tx.role) }
+      old_row?.read(reader) is some(earlier) and goes_on_from(earlier, later)
+    })
+
+    kept_in_order =
+      tx.keeps_rule("an attempt starts afresh, and only grows until it ends", in_order)
+    proved require kept_in_order
   }
+}
+
+fn is_fresh_start(db: State, started: Attempt, role: Int) -> Bool {
+  exercise = db.exercises.get(started.exercise_id) else return false
+  (exercise.is_published or role >= Role.tutor.rank())
+    and started.content == exercise.content
+    and started.route.is_empty()
+    and started.outcome is none
+}
+
+fn goes_on_from(earlier: Attempt, later: Attempt) -> Bool {
+  earlier.outcome is none
+    and later.exercise_id == earlier.exercise_id
+    and later.content == earlier.content
+    and earlier.route.size <= later.route.size
+    and later.route[..earlier.route.size] == earlier.route
 }

@@ -1,16 +1,34 @@
 // These tests break each rule in `State.rules` on purpose. The mutations never do, so nothing else
 // would notice if a rule were weakened or removed.
+import ../share/moves { Move }
 import ../share/pretend_page { page_of }
+import ./attempt { Outcome }
 
 fn exercise_by(author_id: Str, is_published: Bool = true) -> Exercise {
   content = Content { title: "Library", instructions: "", page: page_of("hlhl", 4) }
   Exercise { author_id, content, is_published }
 }
 
-// Returns whether the rules let `user_id` make this edit to a State in which Tess has an exercise.
+fn attempt_with(route: [Move], outcome: Outcome? = none) -> Attempt {
+  Attempt {
+    exercise_id: "library",
+    content: exercise_by("tess").content,
+    started: Moment.epoch(),
+    route,
+    outcome,
+  }
+}
+
+const gave_up = Outcome { is_reached: false, fewest: 2, tallies: [] }
+
+// Returns whether the rules let `user_id` make this edit. Tess has an exercise and a draft. Ann has
+// given up her first attempt, and made one move in her second.
 fn is_allowed(user_id: Str, role: Role, make_edit: fn(edit State)) -> Bool {
   var before = State {}
   before.exercises.insert("library", exercise_by("tess"))
+  before.exercises.insert("draft", exercise_by("tess", is_published: false))
+  before.attempts.insert(("ann", 1), Private("ann", attempt_with([], outcome: gave_up)))
+  before.attempts.insert(("ann", 2), Private("ann", attempt_with([:next_item])))
   var after = copy before, tx = saved_state.fake_tx(user_id, Moment.epoch(), role.rank())
   make_edit(edit after)
   saved_state.run_rules(before, after, edit tx)
@@ -36,4 +54,37 @@ test "only its author or an admin changes an exercise" {
   expect not is_allowed("tom", :tutor, db => db.exercises.put(each("library", "new"), withdrawn))
   expect not is_allowed("tom", :tutor, db => db.exercises.put("library", exercise_by("tom")))
   expect not is_allowed("tom", :tutor, db => db.exercises.remove("library"))
+}
+
+test "only its learner changes an attempt, and nobody removes one" {
+  moved = Private(each("ann", "ada"), attempt_with([:next_item, :next_item]))
+  expect not is_allowed("ada", :admin, db => db.attempts.put(("ann", 2), moved))
+  expect not is_allowed(
+    "bo",
+    :learner,
+    db => db.attempts.put(("ann", 3), Private("bo", attempt_with([]))),
+  )
+  expect not is_allowed("ann", :learner, db => db.attempts.remove(("ann", 2)))
+}
+
+fn ann_may_save(number: Int, saved: Attempt) -> Bool {
+  is_allowed("ann", :learner, db => db.attempts.put(("ann", number), Private("ann", saved)))
+}
+
+test "an attempt starts at the top of a published exercise" {
+  expect ann_may_save(3, attempt_with([]))
+  expect not ann_may_save(3, attempt_with([:next_item]))
+  expect not ann_may_save(3, attempt_with([], outcome: gave_up))
+  expect not ann_may_save(3, Attempt { ..attempt_with([]), exercise_id: each("draft", "gone") })
+}
+
+test "an attempt keeps its page and its moves, and doesn't change once it has ended" {
+  expect ann_may_save(2, attempt_with([:next_item, :next_link]))
+  expect not ann_may_save(2, attempt_with([]))
+  expect not ann_may_save(2, attempt_with([:next_link, :next_item]))
+  expect not ann_may_save(1, attempt_with([]))
+
+  easier = Content { ..exercise_by("tess").content, page: page_of("hl", 2) }
+  expect not ann_may_save(2, Attempt { ..attempt_with([:next_item]), content: easier })
+  expect not ann_may_save(3, Attempt { ..attempt_with([]), content: easier })
 }

@@ -1,0 +1,39 @@
+// What a learner does. Each numbers their own attempts from 1, so no call here can even name
+// someone else's.
+import server/backend { Tx, User }
+import server/private_rows { Private }
+import ../share/moves { Move }
+import ./access
+import ./attempt { Attempt }
+import ./attempt_view { ShownAttempt }
+import ./state { State }
+
+export query my_attempt(user: User, db: State, number: Int) -> ShownAttempt {
+  attempt_view.shown(access.attempt_of(db, user, user.id, number))
+}
+
+// Returns the number of a new attempt, or of the one that's already under way.
+export mutation start(user: User, edit db: State, edit tx: Tx, exercise_id: Text) -> Int {
+  earlier = access.attempts_at(db, user, user.id, exercise_id)
+  if earlier.last() is some((number, latest)) and latest.outcome is none { return number }
+
+  content = access.exercise_to_practice(db, user, exercise_id).content
+  number = db.attempts.count_under(user.id) + 1
+  db.attempts.insert((user.id, number), Private(user.id, Attempt {
+    exercise_id,
+    content,
+    started: tx.now,
+  }))
+
+  number
+}
+
+export mutation press(user: User, edit db: State, number: Int, moves_seen: Int, move: Move) {
+  moved = access.attempt_of(db, user, user.id, number).after_move(moves_seen, move)
+  db.attempts.put((user.id, number), Private(user.id, moved))
+}
+
+export mutation give_up(user: User, edit db: State, number: Int, moves_seen: Int) {
+  ended = access.attempt_of(db, user, user.id, number).given_up(moves_seen)
+  db.attempts.put((user.id, number), Private(user.id, ended))
+}

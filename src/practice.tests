@@ -1,0 +1,88 @@
+// Scenes that call the server directly, as anyone could.
+import calls { Edit }
+import tasks
+import server/scenarios { TestClient, kill }
+import ../share/pretend_page { Jumps }
+import ./account { joined, signed_in }
+import ./exercises { Details, as_seen, library, publish }
+import ./main { play }
+
+pub const by_headings: List<Move> = [:next_heading, :next_heading, :next_link]
+
+// Starts an attempt, makes these moves, and returns its number.
+pub fn walk(learner: TestClient, exercise_id: Str, route: [Move]) -> Int {
+  number = learner.send(Server.practice.start(exercise_id))
+  for done, move in route { learner.send(Server.practice.press(number, done, move)) }
+  number
+}
+
+fn first_attempt(learner: TestClient) -> ShownAttempt {
+  learner.send(Server.practice.my_attempt(1))
+}
+
+test "the shortest route comes only on finishing or giving up" with scenarios {
+  play(() => {
+    (id, ann, bo) = (publish(signed_in("admin"), library), joined("ann"), joined("bo"))
+    _ = (walk(ann, id, by_headings[..2]), walk(bo, id, []))
+    expect first_attempt(ann).review is none
+
+    ann.send(Server.practice.press(1, 2, :next_link))
+    expect first_attempt(ann).review?.is_reached == true
+    expect first_attempt(bo).review is none
+
+    bo.send(Server.practice.give_up(1, 0))
+    expect first_attempt(bo).review?.is_reached == false
+    expect first_attempt(bo).review?.shortest == by_headings
+  })
+}
+
+test "an attempt keeps its page and its jumps, whatever becomes of the exercise" with scenarios {
+  play(() => {
+    (tutor, ann) = (signed_in("admin"), joined("ann"))
+    id = publish(tutor, library)
+    _ = walk(ann, id, [:next_heading])
+    easier = Details { ..library, lines: "field: Search\nlink: Renew", jumps: Jumps {} }
+    _ = tutor.send(Server.exercises.update(id, Edit.of(library, easier)))
+    if each(false, true) { tutor.send(Server.exercises.delete(as_seen(tutor, id))) }
+
+    expect ann.send(Server.practice.press(1, 1, :next_field)) fails e
+      and e.message.contains("switched off")
+    ann.send(Server.practice.give_up(1, 1))
+    expect first_attempt(ann).review?.shortest == by_headings
+  })
+}
+
+test "only a tutor can start a draft" with scenarios {
+  play(() => {
+    tutor = signed_in("admin")
+    starting = Server.practice.start(tutor.send(Server.exercises.add(library)))
+    expect joined("ann").send(starting) fails e and e.kind is :not_found
+    expect tutor.send(starting) == 1
+  })
+}
+
+test "of starts and moves that are sent at once, only one of each counts" with scenarios {
+  play(() => {
+    (id, ann) = (publish(signed_in("admin"), library), joined("ann"))
+    simulate(only: [], () => {
+      expect tasks.map_index(3, _ => ann.send(Server.practice.start(id))) == [1, 1, 1]
+      replies = tasks.map_index(3, _ => ann.post_call(Server.practice.press(1, 0, :next_item)))
+      expect replies.count(reply => reply.status() == 200) == 1
+    })
+
+    expect first_attempt(ann).trail.size == 1
+  })
+}
+
+test "a move counts once, even if the server crashes or its disk fails" with scenarios {
+  play(() => {
+    ann = joined("ann")
+    _ = walk(ann, publish(signed_in("admin"), library), by_headings[..2])
+    same_call = ann.with_header("idempotency-key", "last-move")
+    _ = simulate(() => same_call.post_call(Server.practice.press(1, 2, :next_link)))
+    same_call.send(Server.practice.press(1, 2, :next_link))
+    kill()
+    scenarios.start([])
+    expect first_attempt(ann).trail.map(heard => heard.move) == by_headings
+  })
+}
