@@ -29,6 +29,21 @@ h1, h2, h3, p, li { overflow-wrap: anywhere }
 .outline .is-field .label { padding: 0.1rem 0.5rem; border: 1px solid var(--input); border-radius: 4px }
 .outline .is-target { outline: 2px solid var(--warning) }
 
+.practice { --gap: 3rem }
+.practice > .wide { --gap: 1rem }
+.target { display: flex; align-items: center; gap: 0.5rem }
+.target > svg { flex: none }
+
+/* There's room for two lines, so that the buttons stay put under a magnifier. */
+.speech { display: grid; align-content: space-between; gap: 0.5rem; min-height: 9.5rem; padding: 1.25rem 1.5rem; border: 2px solid #3b5bb5; border-radius: var(--radius); background: #0b1739; color: #fff }
+.speech > p { margin: 0 }
+.speech .said { color: #ffe066; font-size: clamp(1.35rem, 4vw, 1.9rem); font-weight: 700; line-height: 1.2 }
+
+.pad { display: grid; grid-template-columns: 1fr 1fr; gap: 0.6rem }
+.pad > button { justify-content: start; height: auto; min-height: 3.4rem; border: 2px solid var(--primary-text); background: var(--card); font-weight: 600; text-align: start; white-space: normal }
+.pad > button:hover { background: var(--accent) }
+.pad .keys { margin-inline-start: auto; white-space: nowrap }
+
 .route { display: grid; gap: 0.5rem; margin: 0; padding-inline-start: 2.25em }
 .route > li { margin: 0 }
 .route > li::marker { color: var(--primary-text); font-weight: 700 }

@@ -4,6 +4,7 @@ import calls { CallError }
 import site
 import ./layout { Layout }
 import ./account_screen
+import ./attempt_screen
 import ./editor_screens
 import ./exercise_screen
 import ./exercises_screen

@@ -1,0 +1,85 @@
+// Scenes in which a learner uses the page.
+import test_tabs { BrowserTab, css }
+import server/scenarios { TestClient, wait }
+import ./account { joined, signed_in }
+import ./exercises { Details, library, publish }
+import ./main { play }
+import ./practice { walk }
+
+// Returns Ann, and a tab in which she's at the top of this exercise.
+fn ann_practicing(details: Details) -> (TestClient, BrowserTab) {
+  ann = joined("ann")
+  tab = ann.open_tab("/attempts/{walk(ann, publish(signed_in("admin"), details), [])}")
+  (ann, tab)
+}
+
+fn speech(tab: BrowserTab) -> List<Text> { tab.texts(css(".speech[role=status] p")) }
+
+test "each press says where it landed, and leaves the focus on its button"
+    with scenarios, test_tabs {
+  play(() => {
+    (_, tab) = ann_practicing(library)
+    expect tab.is_visible("Your target is the link “Renew”")
+    expect speech(tab) == ["Top of the page", "0 moves."]
+    expect not tab.is_visible("Next field") and not tab.is_visible("Previous field")
+
+    tab.click("Next heading")
+    expect speech(tab) == ["Heading: Welcome", "1 move."] and tab.is_focused("Next heading")
+    tab.click("Previous heading")
+    tab.click("Previous item")
+    tab.click("Repeat position and target")
+    expect speech(tab) == ["Link: Contact", "3 moves. Your target is the link “Renew”."]
+    expect tab.texts(css(".trail li")) == [
+      "Next heading. Heading: Welcome",
+      "Previous heading. No previous heading. Still at Heading: Welcome",
+      "Previous item. Link: Contact",
+    ]
+  })
+}
+
+test "the keys make the same moves, and a jump says when it wraps" with scenarios, test_tabs {
+  play(() => {
+    (_, tab) = ann_practicing(Details { ..library, jumps: Jumps { wrap: true } })
+    for key in ["shift+k", "h", "down", "up", "f", "k", "shift+f", "shift+h"] {
+      tab.press_in("Next item", key)
+    }
+
+    expect tab.texts(css(".trail li")) == [
+      "Previous link. Wrapped to the bottom. Link: Help",
+      "Next heading. Wrapped to the top. Heading: Welcome",
+      "Next item. Link: News",
+      "Previous item. Heading: Welcome",
+      "Next field. Field: Search",
+      "Next link. Link: Help",
+      "Previous field. Field: Search",
+      "Previous heading. Heading: Borrowing",
+    ]
+  })
+}
+
+test "quick presses each count once, whatever the network does" with scenarios, test_tabs {
+  play(() => {
+    (_, tab) = ann_practicing(library)
+    tab.set_network(each(:late_request(1s), :lost_request(1), :lost_reply(1), :repeat(5s)))
+    for _ in 0..3 { tab.click("Next link") }
+    wait(45s)
+    expect speech(tab) == ["Link: Contact", "3 moves."]
+  })
+}
+
+test "a window that's behind is refused with all its presses, and catches up"
+    with scenarios, test_tabs {
+  play(() => {
+    (ann, tab) = ann_practicing(library)
+    ann.send(Server.practice.press(1, 0, :next_heading))
+    tab.set_network(:late_request(1s))
+    for _ in 0..2 { tab.click("Next item") }
+    wait(10s)
+    expect tab.has_text(css("body"), "You had already moved on, perhaps in another window")
+    expect speech(tab) == ["Heading: Welcome", "1 move."]
+
+    tab.set_network(:ok)
+    tab.click("Next item")
+    expect speech(tab) == ["Link: News", "2 moves."]
+  })
+}
