@@ -63,6 +63,16 @@ pub fn landing(page: PretendPage, start: Position, move: Move) -> Position {
   nearest_stop(page, other_end, move) else start
 }
 
+// Where each move of a route lands.
+pub fn stops(page: PretendPage, route: [Move]) -> List<Position> {
+  var positions = List<Position>()
+  for move in route {
+    positions.push(landing(page, positions.last() else top, move))
+  }
+
+  positions
+}
+
 // Where a route leads, from the top of the page.
 pub fn end_of(page: PretendPage, route: [Move]) -> Position {
   claim result == position_after(page, route)

@@ -1,6 +1,6 @@
 // Puts moves and routes into words that read well aloud.
 import ./moves { Move, landing }
-import ./pretend_page { Jumps, PretendPage, top }
+import ./pretend_page { Jumps, Position, PretendPage, top }
 
 pub fn move_count(count: Int) -> Text { count.with_noun("move", "moves") }
 
@@ -17,6 +17,10 @@ pub fn jumps_offered(jumps: Jumps) -> Text {
   "Jumps by {listed(kinds.map(kind => Text(kind.name)))}, which {ending} the ends of the page."
 }
 
+pub fn place(page: PretendPage, position: Position) -> Text {
+  page.item_at(position)?.named() else "the top of the page"
+}
+
 // A sentence for each run of the same move.
 pub fn directions(page: PretendPage, route: [Move]) -> List<Text> {
   var sentences = List<Text>(), position = top, run = 0
@@ -25,8 +29,7 @@ pub fn directions(page: PretendPage, route: [Move]) -> List<Text> {
     run += 1
     if route.get(index + 1) == move { continue }
 
-    place = page.item_at(position)?.named() else "the top of the page"
-    sentences.push("{move.label}{repeats(run)}, to {place}.")
+    sentences.push("{move.label}{repeats(run)}, to {place(page, position)}.")
     run = 0
   }
 

@@ -47,6 +47,7 @@ h1, h2, h3, p, li { overflow-wrap: anywhere }
 .route { display: grid; gap: 0.5rem; margin: 0; padding-inline-start: 2.25em }
 .route > li { margin: 0 }
 .route > li::marker { color: var(--primary-text); font-weight: 700 }
+.advice { display: block; margin-top: 0.3rem; padding: 0.3rem 0.75rem; border-inline-start: 4px solid var(--warning); background: var(--muted) }
 
 .sign-in { width: 100%; max-width: 24rem; margin-inline: auto }
 .signed-out { visibility: hidden }

@@ -71,7 +71,7 @@ test "a window that's behind is refused with all its presses, and catches up"
     with scenarios, test_tabs {
   play(() => {
     (ann, tab) = ann_practicing(library)
-    ann.send(Server.practice.press(1, 0, :next_heading))
+    _ = ann.send(Server.practice.press(1, 0, :next_heading))
     tab.set_network(:late_request(1s))
     for _ in 0..2 { tab.click("Next item") }
     wait(10s)
@@ -81,5 +81,62 @@ test "a window that's behind is refused with all its presses, and catches up"
     tab.set_network(:ok)
     tab.click("Next item")
     expect speech(tab) == ["Link: News", "2 moves."]
+  })
+}
+
+test "on the target, a learner gets their count, a shortest route and advice"
+    with scenarios, test_tabs {
+  play(() => {
+    (_, tab) = ann_practicing(library)
+    for _ in 0..5 { tab.click("Next link") }
+    expect tab.texts(css("h1")) == ["Reached in 5 moves. The shortest route takes 3."]
+    expect tab.is_focused(css("h1"))
+    expect tab.texts(css("h2"))
+      == ["A shortest route: 3 moves", "Your route: 5 moves", "The whole page"]
+    expect tab.texts(css(".directions li"))
+      == ["Next heading twice, to the heading “Borrowing”.", "Next link, to the link “Renew”."]
+    expect tab.texts(css(".trail li")) == [
+      "Next link. Link: Home Quicker: Next heading, to the heading “Welcome”.",
+      "Next link. Link: Events",
+      "Next link. Link: Contact",
+      "Next link. Link: News",
+      "Next link. Link: Renew",
+    ]
+    expect tab.texts(css(".outline li")).filter(it => it.contains("Shortest")) == [
+      "Heading: Welcome Shortest route, move 1",
+      "Heading: Borrowing Shortest route, move 2",
+      "Link: Renew Target Shortest route, move 3",
+    ]
+
+    tab.click("Try again")
+    for label in ["Next heading", "Next link", "Next link"] { tab.click(label) }
+    expect tab.texts(css("h1")) == ["Reached in 3 moves. No route is shorter!"]
+  })
+}
+
+test "a press too many, made before the last was answered, is dropped" with scenarios, test_tabs {
+  play(() => {
+    (_, tab) = ann_practicing(library)
+    tab.set_network(:late_request(1s))
+    for _ in 0..6 { tab.click("Next link") }
+    wait(20s)
+    expect tab.has_text(css("h1"), "Reached in 5 moves.")
+    expect not tab.has_text(css("body"), "already ended")
+  })
+}
+
+test "giving up asks first, and then shows the route" with scenarios, test_tabs {
+  play(() => {
+    (_, tab) = ann_practicing(library)
+    for _ in 0..3 { tab.click("Next item") }
+    tab.click("Give up")
+    tab.click("Keep going")
+    expect not tab.has_text(css("body"), "Borrowing")
+
+    tab.click("Give up")
+    tab.click("Yes, give up")
+    expect tab.texts(css("h1")) == ["Gave up after 3 moves. The shortest route takes 3."]
+    expect tab.is_focused(css("h1"))
+    expect tab.is_visible("Next heading twice, to the heading “Borrowing”.")
   })
 }

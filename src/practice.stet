@@ -28,9 +28,17 @@ export mutation start(user: User, edit db: State, edit tx: Tx, exercise_id: Text
   number
 }
 
-export mutation press(user: User, edit db: State, number: Int, moves_seen: Int, move: Move) {
+// Returns whether the move reached the target.
+export mutation press(
+  user: User,
+  edit db: State,
+  number: Int,
+  moves_seen: Int,
+  move: Move,
+) -> Bool {
   moved = access.attempt_of(db, user, user.id, number).after_move(moves_seen, move)
   db.attempts.put((user.id, number), Private(user.id, moved))
+  moved.outcome is not none
 }
 
 export mutation give_up(user: User, edit db: State, number: Int, moves_seen: Int) {

@@ -12,7 +12,7 @@ pub const by_headings: List<Move> = [:next_heading, :next_heading, :next_link]
 // Starts an attempt, makes these moves, and returns its number.
 pub fn walk(learner: TestClient, exercise_id: Str, route: [Move]) -> Int {
   number = learner.send(Server.practice.start(exercise_id))
-  for done, move in route { learner.send(Server.practice.press(number, done, move)) }
+  for done, move in route { _ = learner.send(Server.practice.press(number, done, move)) }
   number
 }
 
@@ -26,7 +26,7 @@ test "the shortest route comes only on finishing or giving up" with scenarios {
     _ = (walk(ann, id, by_headings[..2]), walk(bo, id, []))
     expect first_attempt(ann).review is none
 
-    ann.send(Server.practice.press(1, 2, :next_link))
+    _ = ann.send(Server.practice.press(1, 2, :next_link))
     expect first_attempt(ann).review?.is_reached == true
     expect first_attempt(bo).review is none
 
@@ -80,7 +80,7 @@ test "a move counts once, even if the server crashes or its disk fails" with sce
     _ = walk(ann, publish(signed_in("admin"), library), by_headings[..2])
     same_call = ann.with_header("idempotency-key", "last-move")
     _ = simulate(() => same_call.post_call(Server.practice.press(1, 2, :next_link)))
-    same_call.send(Server.practice.press(1, 2, :next_link))
+    _ = same_call.send(Server.practice.press(1, 2, :next_link))
     kill()
     scenarios.start([])
     expect first_attempt(ann).trail.map(heard => heard.move) == by_headings

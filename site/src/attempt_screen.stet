@@ -1,10 +1,12 @@
-// Where a learner moves through a page.
+// Where a learner moves through a page, and then hears how they did.
 import icons { Icon }
+import router
 import widgets/dialog
 import ../../share/moves { Move }
 import ../../share/words
-import ../../src/attempt_view { ShownAttempt }
+import ../../src/attempt_view { Review, ShownAttempt }
 import ../../src/practice
+import ./comparison { Comparison, headline }
 import ./heard
 import ./layout { Heading, Shell }
 import ./move_pad { KeyHelp, MovePad }
@@ -13,11 +15,30 @@ import ./move_pad { KeyHelp, MovePad }
 view AttemptScreen(number: Int) at "/attempts/{number}" in Shell {
   live attempt = await Server.practice.my_attempt(number)
 
-  if @attempt.review is none {
-    <Practice number={number} attempt={@attempt}/>
+  if @attempt.review is some(review) {
+    <Ending attempt={@attempt} review={review}/>
   } else {
-    <Heading text="This attempt has ended"/>
+    <Practice number={number} attempt={@attempt}/>
   }
+}
+
+view Ending(attempt: ShownAttempt, review: Review) {
+  <hgroup>
+    <Heading text={headline(review)}/>
+    <p>"{attempt.title}. The target was {attempt.target.named()}."</p>
+  </hgroup>
+  <div class="row">
+    <a class="button primary" href="/">"Choose another exercise"</a>
+    <button
+      on.click={
+        number = await Server.practice.start(attempt.exercise_id)
+        router.push("/attempts/{number}")
+      }
+    >
+      "Try again"
+    </button>
+  </div>
+  <Comparison review={review} trail={attempt.trail} trail_title="Your route"/>
 }
 
 view Practice(number: Int, attempt: ShownAttempt) {
@@ -33,11 +54,12 @@ view Practice(number: Int, attempt: ShownAttempt) {
     var moves_seen = first_seen
     while not @waiting.is_empty() {
       move = @waiting.remove(0)
-      await Server.practice.press(number, moves_seen, move) catch error {
+      has_arrived = await Server.practice.press(number, moves_seen, move) catch error {
         @waiting.clear()
         fail error
       }
 
+      if has_arrived { @waiting.clear() }
       moves_seen += 1
       @repeats = 0
     }
