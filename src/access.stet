@@ -33,6 +33,10 @@ pub fn exercise_to_change(db: State, tutor: Staff, id: Str) -> Exercise {
   saved
 }
 
+pub fn published_exercises(db: State, _user: User) -> List<(Text, Exercise)> {
+  db.exercises.all().to_list().filter(((_, saved)) => saved.is_published)
+}
+
 // A learner can't tell a draft from an exercise that doesn't exist.
 pub fn exercise_to_practice(db: State, user: User, id: Str) -> Exercise {
   if db.exercises.get(id) is some(saved) and (saved.is_published or is_tutor(user)) { return saved }

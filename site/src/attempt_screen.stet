@@ -11,6 +11,11 @@ import ./heard
 import ./layout { Heading, Shell }
 import ./move_pad { KeyHelp, MovePad }
 
+pub fn start_practicing(exercise_id: Str) {
+  number = await Server.practice.start(exercise_id)
+  router.push("/attempts/{number}")
+}
+
 // This doesn't follow changes, so that the position only changes when this window is used.
 view AttemptScreen(number: Int) at "/attempts/{number}" in Shell {
   live attempt = await Server.practice.my_attempt(number)
@@ -29,14 +34,7 @@ view Ending(attempt: ShownAttempt, review: Review) {
   </hgroup>
   <div class="row">
     <a class="button primary" href="/">"Choose another exercise"</a>
-    <button
-      on.click={
-        number = await Server.practice.start(attempt.exercise_id)
-        router.push("/attempts/{number}")
-      }
-    >
-      "Try again"
-    </button>
+    <button on.click={await start_practicing(attempt.exercise_id)}>"Try again"</button>
   </div>
   <Comparison review={review} trail={attempt.trail} trail_title="Your route"/>
 }

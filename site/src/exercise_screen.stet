@@ -5,6 +5,7 @@ import widgets/dialog
 import widgets/toasts
 import ../../share/words
 import ../../src/exercises { ShownExercise }
+import ./attempt_screen { start_practicing }
 import ./layout { Heading, Shell }
 import ./page_outline { PageOutline, Solution }
 
@@ -25,6 +26,7 @@ view ExerciseScreen(id: Text) at "/exercises/{id}" in Shell {
       </p>
     </hgroup>
     <div class="row">
+      <button on.click={await start_practicing(id)}>"Try it"</button>
       if @sheet.may_change { <AuthorButtons exercise={@exercise}/> }
       <button
         on.click={
