@@ -3,9 +3,9 @@
 import calls
 import server/backend { Staff, User }
 import server/private_rows { Private }
-import ./attempt { Attempt }
+import ./attempt { Attempt, Outcome }
 import ./roles { Role }
-import ./state { Exercise, State }
+import ./state { AttemptKey, Exercise, State }
 
 fn is_tutor(user: User) -> Bool { user.role >= Role.tutor.rank() }
 
@@ -69,6 +69,29 @@ pub fn attempts_at(
   learner_id: Str,
   exercise_id: Str,
 ) -> List<(Int, Attempt)> {
-  rows = db.attempts.all_with_key(it => it.by_exercise, (exercise_id, learner_id)).to_list()
+  numbered(
+    user,
+    db.attempts.all_with_key(it => it.by_exercise, (exercise_id, learner_id)).to_list(),
+  )
+}
+
+// All of a learner's attempts, newest first, each with its number.
+pub fn attempts_by(db: State, user: User, learner_id: Str) -> List<(Int, Attempt)> {
+  numbered(user, db.attempts.all().under(learner_id).reversed().to_list())
+}
+
+// How a learner's latest attempts ended. It reads no further back than it has to.
+pub fn latest_outcomes(db: State, user: User, learner_id: Str, limit: Int) -> List<Outcome> {
+  var outcomes = List<Outcome>()
+  for row in db.attempts.all().under(learner_id).reversed() {
+    if outcomes.size == limit { break }
+    stored = row.value()
+    if opened(user, stored)?.outcome is some(outcome) { outcomes.push(outcome) }
+  }
+
+  outcomes
+}
+
+fn numbered(user: User, rows: [(AttemptKey, Private<Attempt>)]) -> List<(Int, Attempt)> {
   rows.filter_map(((key, stored)) => some((key.1, copy (try opened(user, stored)))))
 }

@@ -1,7 +1,10 @@
 // How a learner is getting on.
+import fields
 import server/backend { User }
+import ../share/recent { recent_attempts }
 import ./access
 import ./attempt { Attempt }
+import ./habits { Tally }
 import ./state { State }
 
 // An attempt in a few figures. `fewest` is the shortest route's length, so it's withheld until the
@@ -10,6 +13,21 @@ pub type Score = under_way | gave_up(moves: Int) | reached(moves: Int, fewest: I
 
 // An exercise as a learner finds it. `best` is their best attempt that has ended.
 pub data Offer { key id: Text, title: Text, instructions: Text, is_under_way: Bool, best: Score? }
+
+pub type Standing = neglected | used | not_needed
+
+// `jump` is the move's label.
+pub data Habit { jump: Text, standing: Standing, taken: Int, missed: Int }
+
+pub Habit is fields.Fields
+
+pub data AttemptRow { number: Int, title: Text, started: Moment, score: Score }
+
+pub AttemptRow is fields.Fields
+
+pub data Record { habits: List<Habit>, attempts: List<AttemptRow> }
+
+export query my_record(user: User, db: State) -> Record { record_of(db, user, user.id) }
 
 export query my_exercises(user: User, db: State) -> List<Offer> {
   access.published_exercises(db, user).map(((id, exercise)) => {
@@ -22,6 +40,35 @@ export query my_exercises(user: User, db: State) -> List<Offer> {
       best: best_of(scores),
     }
   })
+}
+
+pub fn record_of(db: State, user: User, learner_id: Str) -> Record {
+  attempts = access.attempts_by(db, user, learner_id).map(((number, tried)) => {
+    AttemptRow {
+      number,
+      title: tried.content.title,
+      started: tried.started,
+      score: score_of(tried),
+    }
+  })
+
+  Record { habits: habits_of(db, user, learner_id), attempts }
+}
+
+// An attempt that's under way is left out, since its misses would hint at the shortest route.
+pub fn habits_of(db: State, user: User, learner_id: Str) -> List<Habit> {
+  outcomes = access.latest_outcomes(db, user, learner_id, recent_attempts)
+  habits.total(outcomes.flat_map(outcome => outcome.tallies)).map(tally => Habit {
+    jump: tally.jump.label,
+    standing: standing_of(tally),
+    taken: tally.taken,
+    missed: tally.missed,
+  })
+}
+
+fn standing_of(tally: Tally) -> Standing {
+  if tally.is_neglected() { return :neglected }
+  if tally.taken > 0 { :used } else { :not_needed }
 }
 
 pub fn score_of(tried: Attempt) -> Score {

@@ -8,6 +8,11 @@ import ./practice { by_headings, walk }
 
 pub const by_links: List<Move> = List.filled(5, Move.next_link)
 
+// A table's rows, each with its cells joined.
+pub fn rows_of(cells: [Text], width: Int) -> List<Text> {
+  cells.chunks(width).map(row => row.join(" | "))
+}
+
 expect best_of([:under_way]) is none
 expect best_of([:gave_up(1), :gave_up(4), :under_way]) == some(:gave_up(4))
 expect best_of([:reached(4, 2), :reached(9, 8), :gave_up(0)]) == some(:reached(9, 8))
@@ -37,5 +42,46 @@ test "a learner's list has the published exercises, and their own best at each"
 
     tab.click("Continue Depot")
     expect tab.texts(css(".said")) == ["Link: Home"]
+  })
+}
+
+test "a learner's progress has their habits, and their attempts newest first"
+    with scenarios, test_tabs {
+  play(() => {
+    (id, ann) = (publish(signed_in("admin"), library), joined("ann"))
+    tab = ann.open_tab("/progress")
+    expect tab.has_text(css("main"), "There are no attempts yet.")
+
+    // The shortcuts lead to the heading Welcome and the links News and Renew. The first route
+    // misses all three, the second takes both links, the third takes Welcome and Renew, and the
+    // last is still under way.
+    for route in [List.filled(9, Move.next_item), by_links, by_headings, [:next_item]] {
+      _ = walk(ann, id, route)
+    }
+
+    tab.reload()
+    expect tab.is_visible("Worth practicing: Next heading.")
+    expect rows_of(tab.texts(css(".habits td")), 4) == [
+      "Previous heading | Not needed yet | 0 | 0",
+      "Next heading | Neglected | 1 | 2",
+      "Previous link | Not needed yet | 0 | 0",
+      "Next link | In use | 3 | 2",
+      "Previous field | Not needed yet | 0 | 0",
+      "Next field | Not needed yet | 0 | 0",
+    ]
+    expect tab.texts(css(".attempts .badge"))
+      == ["Under way", "3 moves, the fewest", "5 moves, 2 extra", "9 moves, 6 extra"]
+  })
+}
+
+test "a miss is forgotten after 20 more attempts have ended" with scenarios {
+  play(() => {
+    (id, ann) = (publish(signed_in("admin"), library), joined("ann"))
+    _ = walk(ann, id, by_links)
+    for _ in 0..19 { _ = walk(ann, id, by_headings) }
+    _ = walk(ann, id, [])
+    expect ann.send(Server.progress.my_record()).habits.sum(habit => habit.missed) == 1
+    _ = walk(ann, id, by_headings)
+    expect ann.send(Server.progress.my_record()).habits.sum(habit => habit.missed) == 0
   })
 }

@@ -10,6 +10,7 @@ import ./exercise_screen
 import ./exercises_screen
 import ./home_screen
 import ./people_screen
+import ./progress_screen
 import ./reset_screens
 import ./sign_in { SignInForm }
 

@@ -2,6 +2,7 @@
 import extra/data_table
 import ../../src/exercises
 import ./layout { Heading, Shell }
+import ./paging { Paging }
 
 view ExercisesScreen() at "/exercises" in Shell {
   live rows = await Server.exercises.list()
@@ -26,4 +27,5 @@ view ExercisesScreen() at "/exercises" in Shell {
       }
     }
   </data_table.Table>
+  <Paging table={@table}/>
 }

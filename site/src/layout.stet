@@ -35,6 +35,8 @@ pub view Shell(children: view()) in Layout {
         if @is_tutor {
           <NavLink section="exercises"><Icon name={icons.notebook_pen}/>"Exercises"</NavLink>
           <NavLink section="people"><Icon name={icons.users}/>"People"</NavLink>
+        } else {
+          <NavLink section="progress"><Icon name={icons.footprints}/>"Your progress"</NavLink>
         }
       </nav>
       <div class="row">

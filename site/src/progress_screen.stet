@@ -1,0 +1,96 @@
+// A learner's habits and attempts.
+import extra/data_table
+import widgets/relative_time { RelativeTime }
+import ../../share/recent { recent_attempts }
+import ../../share/words
+import ../../src/progress { AttemptRow, Habit, Record }
+import ./layout { Heading, Shell }
+import ./paging { Paging }
+import ./score_badge { ScoreBadge }
+
+view ProgressScreen() at "/progress" in Shell {
+  live record = await Server.progress.my_record()
+
+  <hgroup>
+    <Heading text="Your progress"/>
+    <p>"Only you and the tutors can see this."</p>
+  </hgroup>
+  <RecordSections record={@record}>
+    view link(row) { <a href="/attempts/{row.number}">{row.title}</a> }
+  </RecordSections>
+}
+
+// The neglected jumps, with the most missed first.
+pub fn neglected(habits: [Habit]) -> List<Habit> {
+  habits.filter(habit => habit.standing is :neglected).sorted_by(habit => -habit.missed)
+}
+
+// `link` draws the link to an attempt.
+pub view RecordSections(record: Record, link: view(AttemptRow)) {
+  live to_practice = neglected(record.habits).map(habit => habit.jump)
+
+  <section>
+    <h2>"Jumps"</h2>
+    if not @to_practice.is_empty() {
+      <p class="alert warning">"Worth practicing: {words.listed(@to_practice)}."</p>
+    }
+    <ShortcutNote/>
+    <HabitTable habits={record.habits}/>
+  </section>
+  <section>
+    <h2>"Attempts"</h2>
+    <AttemptTable rows={record.attempts} link={link}/>
+  </section>
+}
+
+pub view ShortcutNote() {
+  <p class="muted">
+    "A jump is a shortcut where it gets to the target sooner than Next item or Previous item would. It's neglected if more of its shortcuts were missed than taken, in the last {recent_attempts} attempts that ended."
+  </p>
+}
+
+view HabitTable(habits: List<Habit>) {
+  live columns = [
+    data_table.column("jump", "Jump"),
+    data_table.column("standing", "Habit"),
+    data_table.column("taken", "Shortcuts taken"),
+    data_table.column("missed", "Shortcuts missed"),
+  ]
+  live table = data_table.table(habits, habit => habit.jump, @columns)
+
+  <data_table.Table table={@table} label="Jumps" class="habits">
+    view cell(habit, field) {
+      match (field, habit.standing) {
+        ("standing", :neglected) => <span class="badge warning">"Neglected"</span>
+        ("standing", :used) => <span class="badge success">"In use"</span>
+        ("standing", :not_needed) => <span class="muted">"Not needed yet"</span>
+        else => "{@table.cell_text(habit, field)}"
+      }
+    }
+  </data_table.Table>
+}
+
+view AttemptTable(rows: List<AttemptRow>, link: view(AttemptRow)) {
+  live columns = [
+    data_table.column("title", "Exercise", cell_class: "wrap"),
+    data_table.column("result", "Result", has_data: false),
+    data_table.column("started", "Started"),
+  ]
+  live table = data_table.table(rows, row => "{row.number}", @columns)
+
+  <data_table.Table
+    table={@table}
+    label="Attempts"
+    class="attempts"
+    empty="There are no attempts yet."
+  >
+    view cell(row, field) {
+      match field {
+        "title" => link(row)
+        "result" => <ScoreBadge score={row.score}/>
+        else => <RelativeTime at={row.started} is_past={true}/>
+      }
+    }
+  </data_table.Table>
+  <Paging table={@table}/>
+}
