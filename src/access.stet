@@ -5,9 +5,27 @@ import server/backend { Staff, User }
 import server/private_rows { Private }
 import ./attempt { Attempt, Outcome }
 import ./roles { Role }
-import ./state { AttemptKey, Exercise, State }
+import ./state { database, AttemptKey, Exercise, State }
 
 fn is_tutor(user: User) -> Bool { user.role >= Role.tutor.rank() }
+
+fn check_tutor(user: User) {
+  if not is_tutor(user) { fail calls.forbidden("Only tutors can see that.") }
+}
+
+// ## Learners
+
+// Leaves out those whose accounts are disabled.
+pub fn learner_ids(user: User) -> List<Text> {
+  check_tutor(user)
+  everyone = database.members().list().items
+  everyone.filter(it => it.role < Role.tutor.rank() and not it.disabled).map(it => it.id)
+}
+
+pub fn learner_name(db: State, user: User, id: Str) -> Text {
+  check_tutor(user)
+  db.names.get(id) else fail calls.not_found("There's no such learner.")
+}
 
 // ## Exercises
 

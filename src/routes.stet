@@ -7,6 +7,7 @@ import ./exercises
 import ./people
 import ./practice
 import ./progress
+import ./reports
 import ./reset
 import ./state { database }
 
@@ -24,6 +25,7 @@ pub fn add(edit router: backend.Router) {
   people.add_routes(edit router)
   practice.add_routes(edit router)
   progress.add_routes(edit router)
+  reports.add_routes(edit router)
   reset.add_routes(edit router)
   backend.add_sign_out(edit router, database)
   router.background(() => account_mail.send_codes(database))

@@ -9,6 +9,7 @@ import ./editor_screens
 import ./exercise_screen
 import ./exercises_screen
 import ./home_screen
+import ./learner_screens
 import ./people_screen
 import ./progress_screen
 import ./reset_screens

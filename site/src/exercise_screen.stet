@@ -5,13 +5,18 @@ import widgets/dialog
 import widgets/toasts
 import ../../share/words
 import ../../src/exercises { ShownExercise }
+import ../../src/reports
 import ./attempt_screen { start_practicing }
 import ./layout { Heading, Shell }
 import ./page_outline { PageOutline, Solution }
+import ./results_table { ResultsTable }
 
 view ExerciseScreen(id: Text) at "/exercises/{id}" in Shell {
   live sheet = await Server.exercises.sheet(id)
+  live results = await Server.reports.results(id)
   live exercise = @sheet.exercise
+
+  task live { await Server.follow_changes() }
 
   <header>
     <hgroup>
@@ -38,6 +43,9 @@ view ExerciseScreen(id: Text) at "/exercises/{id}" in Shell {
       </button>
     </div>
   </header>
+  if not @results.is_empty() {
+    <section><h2>"Results"</h2><ResultsTable rows={@results}/></section>
+  }
   <div class="columns">
     <div class="stack parts">
       <section>

@@ -34,6 +34,7 @@ pub view Shell(children: view()) in Layout {
         <NavLink section=""><Icon name={icons.target}/>"Practice"</NavLink>
         if @is_tutor {
           <NavLink section="exercises"><Icon name={icons.notebook_pen}/>"Exercises"</NavLink>
+          <NavLink section="learners"><Icon name={icons.footprints}/>"Learners"</NavLink>
           <NavLink section="people"><Icon name={icons.users}/>"People"</NavLink>
         } else {
           <NavLink section="progress"><Icon name={icons.footprints}/>"Your progress"</NavLink>

@@ -1,0 +1,67 @@
+import test_tabs { css }
+import server/scenarios { becomes_true }
+import ../share/moves { Move }
+import ./account { joined, signed_in }
+import ./exercises { library, publish }
+import ./main { play }
+import ./people { invited }
+import ./practice { by_headings, walk }
+import ./progress { by_links, rows_of }
+
+test "a tutor sees which jumps each learner neglects" with scenarios, test_tabs {
+  play(() => {
+    ((tess, _), admin) = (invited("tess", :tutor), signed_in("admin"))
+    expect tess.open_tab("/learners").has_text(css("main"), "No learners have joined yet.")
+
+    (id, ann, (_, left_id)) = (publish(admin, library), joined("ann"), invited("left"))
+    _ = (walk(ann, id, by_links), walk(ann, id, by_headings), walk(ann, id, by_links))
+    _ = walk(joined("bo"), id, List.filled(9, Move.next_item))
+    _ = (walk(joined("cy"), id, by_headings), joined("di"), walk(tess, id, by_links))
+    admin.send(Server.people.set_disabled(left_id, true))
+
+    tab = tess.open_tab("/learners")
+    expect rows_of(tab.texts(css("td")), 3) == [
+      "ann | Next heading missed 2 of 3 | 3",
+      "bo | Next link missed 2 of 2 Next heading missed 1 of 1 | 1",
+      "cy | None | 1",
+      "di | Too early to tell | 0",
+    ]
+
+    tab.click("bo")
+    expect tab.is_visible("Worth practicing: Next link and Next heading.")
+    tab.click("Library")
+    expect tab.is_visible("Reached in 9 moves. The shortest route takes 3.")
+  })
+}
+
+test "an exercise has each learner's first try beside their best" with scenarios, test_tabs {
+  play(() => {
+    (tutor, ann, bo) = (signed_in("admin"), joined("ann"), joined("bo"))
+    (id, other_id) = (publish(tutor, library), publish(tutor, library))
+    _ = (walk(ann, other_id, by_headings), walk(joined("cy"), other_id, []), walk(tutor, id, []))
+    _ = (walk(ann, id, by_links), walk(ann, id, by_headings), walk(ann, id, []))
+    bo.send(Server.practice.give_up(walk(bo, id, [:next_item]), 1))
+
+    tab = tutor.open_tab("/exercises/{id}")
+    expect rows_of(tab.texts(css("td")), 4) == [
+      "ann | 5 moves, 2 extra | 3 moves, the fewest | 3",
+      "bo | Gave up after 1 move | Gave up after 1 move | 1",
+    ]
+    tab.click("ann's first try")
+    expect tab.is_visible("ann's route: 5 moves")
+  })
+}
+
+test "a tutor watches a route as it's made, and another learner can't" with scenarios, test_tabs {
+  play(() => {
+    (tutor, (ann, ann_id), bo) = (signed_in("admin"), invited("ann"), joined("bo"))
+    _ = walk(ann, publish(tutor, library), [])
+    tab = tutor.open_tab("/learners/{ann_id}/attempts/1")
+    _ = ann.send(Server.practice.press(1, 0, :next_heading))
+    expect becomes_true(5s, () => tab.is_visible("Next heading. Heading: Welcome"))
+
+    expect bo.open_tab("/learners/{ann_id}/attempts/1").is_visible("Only tutors can see that.")
+    expect bo.open_tab("/attempts/1").is_visible("There's no such attempt.")
+    expect tutor.send(Server.practice.give_up(1, 1)) fails e and e.kind is :not_found
+  })
+}
