@@ -1,6 +1,6 @@
 import calls { Edit }
 import server/access_test { Customer }
-import server/scenarios { TestClient, anonymous }
+import server/scenarios { Reply, TestClient, anonymous }
 import server/two_worlds
 import ./account { joined, signed_in }
 import ./exercises { Details, as_seen, library, publish }
@@ -31,7 +31,56 @@ test "only staff can tell what a member's email address is" with scenarios {
       () => admin.post_call(Server.people.invite("Ann", "ann@example.com", :learner)),
       () => admin.post_call(Server.people.invite("Ann", "amy@example.com", :learner)),
     )
+    try_to_add_exercise(bo)
   })
+}
+
+test "a learner can't tell which route another took" with scenarios {
+  set_time_limit(5m)
+  two_worlds.run(play, worlds => {
+    (id, ann, bo) = (publish(signed_in("admin"), library), joined("ann"), joined("bo"))
+    _ = (walk(ann, id, []), walk(bo, id, [:next_item]))
+    _ = worlds.secretly_either(
+      owner: ann,
+      outsiders: [bo, anonymous()],
+      () => ann.post_call(Server.practice.press(1, 0, :next_heading)),
+      () => ann.post_call(Server.practice.press(1, 0, :next_item)),
+    )
+    ann.send(Server.practice.give_up(1, 1))
+    try_to_add_exercise(bo)
+  })
+}
+
+// The two pages start alike and have the same target, but a different shortest route. Moving and
+// giving up are how a learner is meant to find that out.
+test "during an attempt, a learner can't tell what lies ahead or how far it is" with scenarios {
+  set_time_limit(5m)
+  two_worlds.run(
+    play,
+    worlds => {
+      (tutor, ann) = (signed_in("admin"), joined("ann"))
+      id = publish(tutor, library)
+      _ = worlds.secretly_either(
+        owner: tutor,
+        outsiders: [ann, anonymous()],
+        () => rewrite(tutor, id, "l: Home\nl: Renew"),
+        () => rewrite(tutor, id, "l: Home\nl: News\nl: Map\nh: Loans\nl: Renew\nt: Bye"),
+      )
+      _ = walk(ann, id, [:next_item, :previous_item])
+      try_to_add_exercise(ann)
+    },
+    except: ["POST /_calls/practice/press", "POST /_calls/practice/give_up"],
+  )
+}
+
+fn rewrite(tutor: TestClient, id: Str, lines: Str) -> Reply {
+  tutor.post_call(Server.exercises.update(id, Edit.of(library, Details { ..library, lines })))
+}
+
+// two_worlds can't make up a valid page, so each scene makes this call for it.
+fn try_to_add_exercise(learner: TestClient) {
+  expect learner.send(Server.exercises.add(library)) fails e and e.kind is :forbidden
+  expect anonymous().send(Server.exercises.add(library)) fails e and e.kind is :signed_out
 }
 
 // List what a lower role may use after `except`, so that a route that's added later is refused too.
