@@ -7,6 +7,7 @@ import ../share/page_text
 import ../share/pretend_page { Item, Jumps, PretendPage }
 import ./access
 import ./account
+import ./samples
 import ./state { Content, Exercise, Instructions, State, Title }
 
 pub data ExerciseRow { id: Text, title: Text, author: Text, items: Int, is_published: Bool }
@@ -62,6 +63,16 @@ export mutation add(tutor: Staff, edit db: State, edit tx: Tx, details: Details)
   id = tx.new_id()
   db.exercises.insert(id, Exercise { author_id: tutor.id, content: content_of(details) })
   id
+}
+
+// Publishes each sample whose title isn't there yet.
+export mutation add_samples(tutor: Staff, edit db: State, edit tx: Tx) {
+  existing = access.all_exercises(db, tutor)
+  for sample in samples.all {
+    if existing.any(((_, saved)) => saved.content.title == sample.title) { continue }
+    exercise = Exercise { author_id: tutor.id, content: content_of(sample), is_published: true }
+    db.exercises.insert(tx.new_id(), exercise)
+  }
 }
 
 export mutation update(tutor: Staff, edit db: State, id: Text, change: Edit<Details>) -> Details {

@@ -1,5 +1,6 @@
 // The tutors' list of exercises.
 import extra/data_table
+import widgets/toasts
 import ../../src/exercises
 import ./layout { Heading, Shell }
 import ./paging { Paging }
@@ -28,4 +29,17 @@ view ExercisesScreen() at "/exercises" in Shell {
     }
   </data_table.Table>
   <Paging table={@table}/>
+  if @rows.is_empty() {
+    <div class="row">
+      <button
+        on.click={
+          await Server.exercises.add_samples()
+          toasts.show("The samples have been published.")
+          Window.focus("heading")
+        }
+      >
+        "Publish five sample exercises"
+      </button>
+    </div>
+  }
 }

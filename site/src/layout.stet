@@ -63,7 +63,7 @@ view NavLink(section: Str, children: view()) {
 // say that the screen has changed.
 pub view Heading(text: Str) {
   <title>"{text} - Fewest Jumps"</title>
-  <h1 tabindex="-1" autofocus>{text}</h1>
+  <h1 id="heading" tabindex="-1" autofocus>{text}</h1>
 }
 
 // An input and its label. If what's typed is refused, Stet puts the reason after the label, inside
