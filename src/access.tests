@@ -2,11 +2,13 @@ import calls { Edit }
 import server/access_test { Customer }
 import server/scenarios { Reply, TestClient, anonymous }
 import server/two_worlds
+import ../share/pretend_page { Jumps }
 import ./account { joined, signed_in }
 import ./exercises { Details, as_seen, library, publish }
 import ./main { play }
-import ./people { invited }
+import ./people { id_of, invited }
 import ./practice { walk }
+import ./reset
 
 // This fails if a user can see or change what's another's, or use what's only for staff. It finds
 // each export by itself. If the app is meant to share something, list that here.
@@ -31,7 +33,7 @@ test "only staff can tell what a member's email address is" with scenarios {
       () => admin.post_call(Server.people.invite("Ann", "ann@example.com", :learner)),
       () => admin.post_call(Server.people.invite("Ann", "amy@example.com", :learner)),
     )
-    try_to_add_exercise(bo)
+    try_other_writes(bo)
   })
 }
 
@@ -47,7 +49,7 @@ test "a learner can't tell which route another took" with scenarios {
       () => ann.post_call(Server.practice.press(1, 0, :next_item)),
     )
     ann.send(Server.practice.give_up(1, 1))
-    try_to_add_exercise(bo)
+    try_other_writes(bo)
   })
 }
 
@@ -67,7 +69,7 @@ test "during an attempt, a learner can't tell what lies ahead or how far it is" 
         () => rewrite(tutor, id, "l: Home\nl: News\nl: Map\nh: Loans\nl: Renew\nt: Bye"),
       )
       _ = walk(ann, id, [:next_item, :previous_item])
-      try_to_add_exercise(ann)
+      try_other_writes(ann)
     },
     except: ["POST /_calls/practice/press", "POST /_calls/practice/give_up"],
   )
@@ -77,10 +79,12 @@ fn rewrite(tutor: TestClient, id: Str, lines: Str) -> Reply {
   tutor.post_call(Server.exercises.update(id, Edit.of(library, Details { ..library, lines })))
 }
 
-// two_worlds can't make up a valid page, so each scene makes this call for it.
-fn try_to_add_exercise(learner: TestClient) {
+// two_worlds can't make up a valid page or password, so each scene makes these calls for it.
+fn try_other_writes(learner: TestClient) {
   expect learner.send(Server.exercises.add(library)) fails e and e.kind is :forbidden
   expect anonymous().send(Server.exercises.add(library)) fails e and e.kind is :signed_out
+  expect learner.send(Server.reset.set_password("a-guess", "a-password")) fails _
+  expect anonymous().send(Server.reset.set_password("a-guess", "a-password")) fails _
 }
 
 // List what a lower role may use after `except`, so that a route that's added later is refused too.
@@ -96,6 +100,8 @@ fn set_up_users(name: Str) -> Customer {
   expect signed_out.post("/_calls/sign_out", "").status() == 204
   ((clerk, _), (leaver, leaver_id)) =
     (invited("clerk-{name}", :tutor), invited("left-{name}", :tutor))
+  admin.send(Server.people.invite("new-{name}", "new-{name}@example.com", :learner))
+  admin.send(Server.people.withdraw(id_of(admin, "new-{name}")))
   exercise_id = write_exercises(admin)
   user.send(Server.practice.give_up(walk(user, exercise_id, [:next_link]), 1))
   _ = (walk(user, exercise_id, []), walk(leaver, exercise_id, []))
@@ -113,7 +119,7 @@ fn write_exercises(tutor: TestClient) -> Text {
   id = publish(tutor, library)
   _ = tutor.send(Server.exercises.update(id, Edit.of(library, Details {
     ..library,
-    title: "Books",
+    jumps: Jumps {},
   })))
 
   spare = tutor.send(Server.exercises.duplicate(id))
