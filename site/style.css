@@ -2,8 +2,8 @@
 
 @palette { color: #1e3a8a }
 
-/* Many learners have some sight, so the type is large and the focus is hard to miss. */
-:root { --font-size: 1.125rem; --spacing: 4.5px }
+/* Many learners have some sight, so the type is large and dark, and the focus is hard to miss. */
+:root { --font-size: 1.125rem; --spacing: 4.5px; --muted-foreground: light-dark(#41454f, #c6cad4) }
 :focus-visible { outline: 3px solid var(--foreground); outline-offset: 2px }
 :is(h1, h2):focus { outline: none }
 h1, h2, h3, p, li { overflow-wrap: anywhere }
@@ -13,6 +13,16 @@ h1, h2, h3, p, li { overflow-wrap: anywhere }
 .editor > .columns { --gap: 3rem }
 .editor .stack { --gap: 1rem }
 .page-text { min-height: 14rem }
+
+/* A main column, with help beside it. */
+.with-help { --gap: 3rem; --column-width: 22rem }
+.with-help > .wide { --gap: 1rem; flex-basis: 34rem }
+
+.offers > li { padding-block: 1rem }
+.offers .best { margin-top: 0.5rem }
+.neglected { display: grid; gap: 0.4rem; margin: 0; padding: 0.3rem 0; list-style: "" }
+.neglected > li { margin: 0 }
+.centered { justify-content: center }
 
 /* A column of sections, each ruled like one that stands alone. */
 .parts { gap: 2rem }
@@ -29,8 +39,6 @@ h1, h2, h3, p, li { overflow-wrap: anywhere }
 .outline .is-field .label { padding: 0.1rem 0.5rem; border: 1px solid var(--input); border-radius: 4px }
 .outline .is-target { outline: 2px solid var(--warning) }
 
-.practice { --gap: 3rem }
-.practice > .wide { --gap: 1rem }
 .target { display: flex; align-items: center; gap: 0.5rem }
 .target > svg { flex: none }
 
@@ -40,7 +48,7 @@ h1, h2, h3, p, li { overflow-wrap: anywhere }
 .speech .said { color: #ffe066; font-size: clamp(1.35rem, 4vw, 1.9rem); font-weight: 700; line-height: 1.2 }
 
 .pad { display: grid; grid-template-columns: 1fr 1fr; gap: 0.6rem }
-.pad > button { justify-content: start; height: auto; min-height: 3.4rem; border: 2px solid var(--primary-text); background: var(--card); font-weight: 600; text-align: start; white-space: normal }
+.pad > button { justify-content: start; height: auto; min-height: 3.4rem; border: 2px solid var(--primary-text); background: var(--card); font-weight: 600; line-height: 1.15; text-align: start; white-space: normal }
 .pad > button:hover { background: var(--accent) }
 .pad .keys { margin-inline-start: auto; white-space: nowrap }
 

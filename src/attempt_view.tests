@@ -31,7 +31,7 @@ test "each press says where it landed, and leaves the focus on its button"
     expect speech(tab) == ["Link: Contact", "3 moves. Your target is the link “Renew”."]
     expect tab.texts(css(".trail li")) == [
       "Next heading. Heading: Welcome",
-      "Previous heading. No previous heading. Still at Heading: Welcome",
+      "Previous heading. No previous heading. Still at the heading “Welcome”.",
       "Previous item. Link: Contact",
     ]
   })
@@ -89,14 +89,14 @@ test "on the target, a learner gets their count, a shortest route and advice"
   play(() => {
     (_, tab) = ann_practicing(library)
     for _ in 0..5 { tab.click("Next link") }
-    expect tab.texts(css("h1")) == ["Reached in 5 moves. The shortest route takes 3."]
+    expect tab.texts(css("h1")) == ["Target reached in 5 moves. The shortest route takes 3."]
     expect tab.is_focused(css("h1"))
     expect tab.texts(css("h2"))
       == ["A shortest route: 3 moves", "Your route: 5 moves", "The whole page"]
     expect tab.texts(css(".directions li"))
       == ["Next heading twice, to the heading “Borrowing”.", "Next link, to the link “Renew”."]
     expect tab.texts(css(".trail li")) == [
-      "Next link. Link: Home Quicker: Next heading, to the heading “Welcome”.",
+      "Next link. Link: Home Missed shortcut: Next heading would have gone to the heading “Welcome”.",
       "Next link. Link: Events",
       "Next link. Link: Contact",
       "Next link. Link: News",
@@ -110,7 +110,7 @@ test "on the target, a learner gets their count, a shortest route and advice"
 
     tab.click("Try again")
     for label in ["Next heading", "Next link", "Next link"] { tab.click(label) }
-    expect tab.texts(css("h1")) == ["Reached in 3 moves. No route is shorter!"]
+    expect tab.texts(css("h1")) == ["Target reached in 3 moves. No route is shorter!"]
   })
 }
 
@@ -120,7 +120,7 @@ test "a press too many, made before the last was answered, is dropped" with scen
     tab.set_network(:late_request(1s))
     for _ in 0..6 { tab.click("Next link") }
     wait(20s)
-    expect tab.has_text(css("h1"), "Reached in 5 moves.")
+    expect tab.has_text(css("h1"), "Target reached in 5 moves.")
     expect not tab.has_text(css("body"), "already ended")
   })
 }

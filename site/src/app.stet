@@ -2,7 +2,7 @@
 // import that file here.
 import calls { CallError }
 import site
-import ./layout { Layout }
+import ./layout { Heading, Layout }
 import ./account_screen
 import ./attempt_screen
 import ./editor_screens
@@ -26,7 +26,7 @@ view ErrorPage(error: CallError) at else in Layout {
     <main class="flow narrow"><SignInForm/></main>
   } else {
     <main class="flow narrow">
-      <h1 tabindex="-1" autofocus>{error.message}</h1>
+      <Heading text={error.message}/>
       <a href="/">"Go to the first page"</a>
     </main>
   }

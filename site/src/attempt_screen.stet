@@ -80,7 +80,7 @@ view Practice(number: Int, attempt: ShownAttempt) {
     <Heading text={attempt.title}/>
     if not attempt.instructions.is_blank() { <p>{attempt.instructions}</p> }
   </hgroup>
-  <div class="columns practice">
+  <div class="columns with-help">
     <div class="stack wide">
       <h2 class="target"><Icon name={icons.target}/>"Your target is {attempt.target.named()}"</h2>
       <Speech attempt={attempt} repeats={@repeats}/>

@@ -10,7 +10,7 @@ import ./page_outline { Directions, PageOutline }
 // This is the screen's heading, so that it's the first thing that a screen reader says.
 pub fn headline(review: Review) -> Text {
   (made, fewest) = (review.judged.size, review.shortest.size)
-  ending = if review.is_reached { "Reached in" } else { "Gave up after" }
+  ending = if review.is_reached { "Target reached in" } else { "Gave up after" }
   comparison = if review.is_reached and made == fewest {
     "No route is shorter!"
   } else {
@@ -59,7 +59,7 @@ fn advice_on(page: PretendPage, route: [JudgedMove]) -> Map<Int, Text> {
     :missed_shortcut(jump) = judged.verdict else continue
     end = moves.landing(page, judged.start, jump)
     if mentioned.add((jump, end)) {
-      advice[index] = "Quicker: {jump.label}, to {words.place(page, end)}."
+      advice[index] = "Missed shortcut: {jump.label} would have gone to {words.place(page, end)}."
     }
   }
 

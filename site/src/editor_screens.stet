@@ -91,7 +91,12 @@ view Editor(edit draft: Draft<Details>, children: view()) {
   <div class="columns">
     <div class="stack">
       <Field label="Title" value={edit @draft.title} required/>
-      <Field label="Instructions for the learner (optional)" value={edit @draft.instructions}/>
+      <div>
+        <label>
+          "Instructions for the learner (optional)"
+          <textarea value={edit @draft.instructions}></textarea>
+        </label>
+      </div>
       <div>
         <label>
           "The page"

@@ -30,7 +30,7 @@ view ExercisesScreen() at "/exercises" in Shell {
   </data_table.Table>
   <Paging table={@table}/>
   if @rows.is_empty() {
-    <div class="row">
+    <div class="row centered">
       <button
         on.click={
           await Server.exercises.add_samples()

@@ -9,7 +9,10 @@ pub fn sentence(heard: HeardMove?) -> Text {
     :moved => place
     :wrapped if last.move.is_forward => "Wrapped to the top. {place}"
     :wrapped => "Wrapped to the bottom. {place}"
-    :found_nothing => "No {last.move.label.lower_ascii()}. Still at {place}"
+    :found_nothing => {
+      same_place = last.item?.named() else "the top of the page"
+      "No {last.move.label.lower_ascii()}. Still at {same_place}."
+    }
   }
 }
 

@@ -16,7 +16,7 @@ view HomeScreen() at "/" in Shell {
     <Heading text="Practice"/>
     <p>"Reach the target on a pretend web page, in as few moves as you can."</p>
   </hgroup>
-  <div class="columns">
+  <div class="columns with-help">
     <section class="wide">
       <h2>"Exercises"</h2>
       if not @offers.is_empty() {
