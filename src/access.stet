@@ -1,7 +1,7 @@
 // Who may see and do what. Queries and mutations get their rows from these functions, and don't
-// test the user themselves. Only a tutor or an admin can be passed as `Staff`.
+// test the user themselves.
 import calls
-import server/backend { Staff, User }
+import server/backend { User }
 import server/private_rows { Private }
 import ./attempt { Attempt, Outcome }
 import ./roles { Role }
@@ -9,8 +9,8 @@ import ./state { database, AttemptKey, Exercise, State }
 
 fn is_tutor(user: User) -> Bool { user.role >= Role.tutor.rank() }
 
-fn check_tutor(user: User) {
-  if not is_tutor(user) { fail calls.forbidden("Only tutors can see that.") }
+pub fn check_tutor(user: User) {
+  if not is_tutor(user) { fail calls.forbidden("That's only for tutors.") }
 }
 
 // ## Learners
@@ -30,21 +30,23 @@ pub fn learner_name(db: State, user: User, id: Str) -> Text {
 // ## Exercises
 
 // Tutors read one another's exercises. Each comes with its id, oldest first.
-pub fn all_exercises(db: State, _tutor: Staff) -> List<(Text, Exercise)> {
+pub fn all_exercises(db: State, user: User) -> List<(Text, Exercise)> {
+  check_tutor(user)
   db.exercises.all().to_list()
 }
 
-pub fn exercise(db: State, _tutor: Staff, id: Str) -> Exercise {
+pub fn exercise(db: State, user: User, id: Str) -> Exercise {
+  check_tutor(user)
   db.exercises.get(id) else fail calls.not_found("That exercise has been deleted.")
 }
 
-pub fn may_change(tutor: Staff, saved: Exercise) -> Bool {
-  saved.author_id == tutor.id or tutor.role >= Role.admin.rank()
+pub fn may_change(user: User, saved: Exercise) -> Bool {
+  saved.author_id == user.id or user.role >= Role.admin.rank()
 }
 
-pub fn exercise_to_change(db: State, tutor: Staff, id: Str) -> Exercise {
-  saved = exercise(db, tutor, id)
-  if not may_change(tutor, saved) {
+pub fn exercise_to_change(db: State, user: User, id: Str) -> Exercise {
+  saved = exercise(db, user, id)
+  if not may_change(user, saved) {
     fail calls.forbidden("Only its author can change that exercise. You can make a copy of it.")
   }
 
@@ -73,7 +75,9 @@ pub fn opened(user: User, stored: Private<Attempt>) -> read Attempt? {
 }
 
 pub fn attempt_of(db: State, user: User, learner_id: Str, number: Int) -> Attempt {
-  if db.attempts.get((learner_id, number)) is some(stored) and opened(user, stored) is some(found) {
+  if db.attempts.get((learner_id, number)) is some(stored)
+      and stored.owner == learner_id
+      and opened(user, stored) is some(found) {
     return found
   }
 

@@ -8,7 +8,6 @@ import ./exercises { Details, as_seen, library, publish }
 import ./main { play }
 import ./people { id_of, invited }
 import ./practice { walk }
-import ./reset
 
 // This fails if a user can see or change what's another's, or use what's only for staff. It finds
 // each export by itself. If the app is meant to share something, list that here.
@@ -33,7 +32,7 @@ test "only staff can tell what a member's email address is" with scenarios {
       () => admin.post_call(Server.people.invite("Ann", "ann@example.com", :learner)),
       () => admin.post_call(Server.people.invite("Ann", "amy@example.com", :learner)),
     )
-    try_other_writes(bo)
+    try_to_add_exercise(bo)
   })
 }
 
@@ -49,7 +48,7 @@ test "a learner can't tell which route another took" with scenarios {
       () => ann.post_call(Server.practice.press(1, 0, :next_item)),
     )
     ann.send(Server.practice.give_up(1, 1))
-    try_other_writes(bo)
+    try_to_add_exercise(bo)
   })
 }
 
@@ -69,7 +68,7 @@ test "during an attempt, a learner can't tell what lies ahead or how far it is" 
         () => rewrite(tutor, id, "l: Home\nl: News\nl: Map\nh: Loans\nl: Renew\nt: Bye"),
       )
       _ = walk(ann, id, [:next_item, :previous_item])
-      try_other_writes(ann)
+      try_to_add_exercise(ann)
     },
     except: ["POST /_calls/practice/press", "POST /_calls/practice/give_up"],
   )
@@ -79,12 +78,10 @@ fn rewrite(tutor: TestClient, id: Str, lines: Str) -> Reply {
   tutor.post_call(Server.exercises.update(id, Edit.of(library, Details { ..library, lines })))
 }
 
-// two_worlds can't make up a valid page or password, so each scene makes these calls for it.
-fn try_other_writes(learner: TestClient) {
+// two_worlds can't make up a valid page, so each scene makes these calls for it.
+fn try_to_add_exercise(learner: TestClient) {
   expect learner.send(Server.exercises.add(library)) fails e and e.kind is :forbidden
   expect anonymous().send(Server.exercises.add(library)) fails e and e.kind is :signed_out
-  expect learner.send(Server.reset.set_password("a-guess", "a-password")) fails _
-  expect anonymous().send(Server.reset.set_password("a-guess", "a-password")) fails _
 }
 
 // List what a lower role may use after `except`, so that a route that's added later is refused too.

@@ -2,7 +2,7 @@
 import calls { Edit, Seen }
 import fields
 import unicode
-import server/backend { Staff, Tx }
+import server/backend { Tx, User }
 import ../share/page_text
 import ../share/pretend_page { Item, Jumps, PretendPage }
 import ./access
@@ -35,8 +35,8 @@ pub data Details {
   jumps: Jumps = Jumps {},
 }
 
-export query list(tutor: Staff, db: State) -> List<ExerciseRow> {
-  access.all_exercises(db, tutor).map(((id, exercise)) => ExerciseRow {
+export query list(user: User, db: State) -> List<ExerciseRow> {
+  access.all_exercises(db, user).map(((id, exercise)) => ExerciseRow {
     id,
     title: exercise.content.title,
     author: account.name_of(db, exercise.author_id),
@@ -45,67 +45,68 @@ export query list(tutor: Staff, db: State) -> List<ExerciseRow> {
   })
 }
 
-export query sheet(tutor: Staff, db: State, id: Text) -> ExerciseSheet {
-  saved = access.exercise(db, tutor, id)
+export query sheet(user: User, db: State, id: Text) -> ExerciseSheet {
+  saved = access.exercise(db, user, id)
   ExerciseSheet {
     exercise: shown(id, saved),
     author: account.name_of(db, saved.author_id),
-    may_change: access.may_change(tutor, saved),
+    may_change: access.may_change(user, saved),
   }
 }
 
-export query to_edit(tutor: Staff, db: State, id: Text) -> Details {
-  details_of(access.exercise_to_change(db, tutor, id).content)
+export query to_edit(user: User, db: State, id: Text) -> Details {
+  details_of(access.exercise_to_change(db, user, id).content)
 }
 
 // Saves a draft, and returns its id.
-export mutation add(tutor: Staff, edit db: State, edit tx: Tx, details: Details) -> Text {
+export mutation add(user: User, edit db: State, edit tx: Tx, details: Details) -> Text {
+  access.check_tutor(user)
   id = tx.new_id()
-  db.exercises.insert(id, Exercise { author_id: tutor.id, content: content_of(details) })
+  db.exercises.insert(id, Exercise { author_id: user.id, content: content_of(details) })
   id
 }
 
 // Publishes each sample whose title isn't there yet.
-export mutation add_samples(tutor: Staff, edit db: State, edit tx: Tx) {
-  existing = access.all_exercises(db, tutor)
+export mutation add_samples(user: User, edit db: State, edit tx: Tx) {
+  existing = access.all_exercises(db, user)
   for sample in samples.all {
     if existing.any(((_, saved)) => saved.content.title == sample.title) { continue }
-    exercise = Exercise { author_id: tutor.id, content: content_of(sample), is_published: true }
+    exercise = Exercise { author_id: user.id, content: content_of(sample), is_published: true }
     db.exercises.insert(tx.new_id(), exercise)
   }
 }
 
-export mutation update(tutor: Staff, edit db: State, id: Text, change: Edit<Details>) -> Details {
-  var saved = access.exercise_to_change(db, tutor, id)
+export mutation update(user: User, edit db: State, id: Text, change: Edit<Details>) -> Details {
+  var saved = access.exercise_to_change(db, user, id)
   saved.content = content_of(change.over(details_of(saved.content)))
   db.exercises.put(id, saved)
   details_of(saved.content)
 }
 
 // Gives the tutor a draft of their own, as for a second target on one page, and returns its id.
-export mutation duplicate(tutor: Staff, edit db: State, edit tx: Tx, id: Text) -> Text {
-  var content = access.exercise(db, tutor, id).content
+export mutation duplicate(user: User, edit db: State, edit tx: Tx, id: Text) -> Text {
+  var content = access.exercise(db, user, id).content
   if Title.of("Copy of {content.title}") is some(title) { content.title = title }
   copy_id = tx.new_id()
-  db.exercises.insert(copy_id, Exercise { author_id: tutor.id, content })
+  db.exercises.insert(copy_id, Exercise { author_id: user.id, content })
   copy_id
 }
 
 export mutation set_published(
-  tutor: Staff,
+  user: User,
   edit db: State,
   seen: Seen<ShownExercise>,
   is_published: Bool,
 ) {
   id = seen.value.id
-  saved = access.exercise_to_change(db, tutor, id)
+  saved = access.exercise_to_change(db, user, id)
   seen.check_unchanged(shown(id, saved))
   db.exercises.put(id, Exercise { ..saved, is_published })
 }
 
-export mutation delete(tutor: Staff, edit db: State, seen: Seen<ShownExercise>) {
+export mutation delete(user: User, edit db: State, seen: Seen<ShownExercise>) {
   id = seen.value.id
-  seen.check_unchanged(shown(id, access.exercise_to_change(db, tutor, id)))
+  seen.check_unchanged(shown(id, access.exercise_to_change(db, user, id)))
   db.exercises.remove(id)
 }
 

@@ -30,6 +30,7 @@ pub fn judge(page: PretendPage, route: [Move]) -> List<JudgedMove> {
 
 fn verdict(page: PretendPage, left: [Distance], start: Position, move: Move) -> Verdict {
   require start <= page.items.size < left.size
+  require move.is_offered(page.jumps)
 
   // Nobody is blamed for a jump that they didn't have, or that was no better than their own move.
   claim if result is :missed_shortcut(jump) {

@@ -60,7 +60,7 @@ test "a tutor watches a route as it's made, and another learner can't" with scen
     _ = ann.send(Server.practice.press(1, 0, :next_heading))
     expect becomes_true(5s, () => tab.is_visible("Next heading. Heading: Welcome"))
 
-    expect bo.open_tab("/learners/{ann_id}/attempts/1").is_visible("Only tutors can see that.")
+    expect bo.open_tab("/learners/{ann_id}/attempts/1").is_visible("That's only for tutors.")
     expect bo.open_tab("/attempts/1").is_visible("There's no such attempt.")
     expect tutor.send(Server.practice.give_up(1, 1)) fails e and e.kind is :not_found
   })
