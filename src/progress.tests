@@ -71,6 +71,7 @@ test "a learner's progress has their habits, and their attempts newest first"
     ]
     expect tab.texts(css(".attempts .badge"))
       == ["Under way", "3 moves, the fewest", "5 moves, 2 extra", "9 moves, 6 extra"]
+    expect tab.count(css(`a[href="/attempts/4"]`)) == 1
   })
 }
 

@@ -57,11 +57,7 @@ view LearnerScreen(id: Text) at "/learners/{id}" in Shell {
   task live { await Server.follow_changes() }
 
   <Heading text="{@learner.name}'s progress"/>
-  <RecordSections record={@learner.record}>
-    view link(row) {
-      <a href="/learners/{id}/attempts/{row.number}">{row.title}</a>
-    }
-  </RecordSections>
+  <RecordSections record={@learner.record} learner_id={id}/>
 }
 
 // A tutor can leave this open during a lesson, and watch each move come in.

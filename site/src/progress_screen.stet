@@ -15,9 +15,7 @@ view ProgressScreen() at "/progress" in Shell {
     <Heading text="Your progress"/>
     <p>"Only you and the tutors can see this."</p>
   </hgroup>
-  <RecordSections record={@record}>
-    view link(row) { <a href="/attempts/{row.number}">{row.title}</a> }
-  </RecordSections>
+  <RecordSections record={@record}/>
 }
 
 // The neglected jumps, with the most missed first.
@@ -25,8 +23,8 @@ pub fn neglected(habits: [Habit]) -> List<Habit> {
   habits.filter(habit => habit.standing is :neglected).sorted_by(habit => -habit.missed)
 }
 
-// `link` draws the link to an attempt.
-pub view RecordSections(record: Record, link: view(AttemptRow)) {
+// `learner_id` is none if the record is the user's own.
+pub view RecordSections(record: Record, learner_id: Text? = none) {
   live to_practice = neglected(record.habits).map(habit => habit.jump)
 
   <section>
@@ -39,7 +37,7 @@ pub view RecordSections(record: Record, link: view(AttemptRow)) {
   </section>
   <section>
     <h2>"Attempts"</h2>
-    <AttemptTable rows={record.attempts} link={link}/>
+    <AttemptTable rows={record.attempts} learner_id={learner_id}/>
   </section>
 }
 
@@ -70,7 +68,7 @@ view HabitTable(habits: List<Habit>) {
   </data_table.Table>
 }
 
-view AttemptTable(rows: List<AttemptRow>, link: view(AttemptRow)) {
+view AttemptTable(rows: List<AttemptRow>, learner_id: Text?) {
   live columns = [
     data_table.column("title", "Exercise", cell_class: "wrap"),
     data_table.column("result", "Result", has_data: false),
@@ -86,7 +84,10 @@ view AttemptTable(rows: List<AttemptRow>, link: view(AttemptRow)) {
   >
     view cell(row, field) {
       match field {
-        "title" => link(row)
+        "title" if learner_id is some(id) => <a href="/learners/{id}/attempts/{row.number}">
+          {row.title}
+        </a>
+        "title" => <a href="/attempts/{row.number}">{row.title}</a>
         "result" => <ScoreBadge score={row.score}/>
         else => <RelativeTime at={row.started} is_past={true}/>
       }
