@@ -1,6 +1,7 @@
 // Scenes run the real main on a simulated network, disk and clock.
-import server/scenarios
-import ./account { joined }  // so that stet eval has it
+import test_tabs { css }
+import server/scenarios { TestClient }
+import ./account { joined, signed_in }
 
 // Starts the server and runs a scene. Put any settings that the server needs here, as in "LIMIT=5".
 pub fn play(scene: fn()) {
@@ -13,4 +14,22 @@ pub fn play(scene: fn()) {
   ]
 
   scenarios.run(main, settings: settings, scene)
+}
+
+test "each link in the top bar opens its screen, and moves the focus to its heading"
+    with scenarios, test_tabs {
+  play(() => {
+    follow_links(joined("ann"), ["Practice", "Your progress"])
+    follow_links(signed_in("admin"), ["Practice", "Exercises", "Learners", "People"])
+  })
+}
+
+fn follow_links(user: TestClient, labels: List<Text>) {
+  tab = user.open_tab("/account")
+  expect tab.texts(css("nav a")) == labels
+  for label in labels {
+    tab.click(label)
+    expect tab.texts(css("h1, [aria-current=page]")) == [label, label]
+    expect tab.is_focused(css("h1"))
+  }
 }

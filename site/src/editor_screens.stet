@@ -70,6 +70,7 @@ view EditExerciseScreen(id: Text) at "/exercises/{id}/edit" in Shell {
 }
 
 const example = """
+  For example:
   link: Home
   heading: Visit us
   text: We open at nine.

@@ -31,13 +31,13 @@ pub view Shell(children: view()) in Layout {
     <header>
       <a class="brand" href="/"><Icon name={icons.redo_dot}/>"Fewest Jumps"</a>
       <nav aria-label="Main">
-        <NavLink section=""><Icon name={icons.target}/>"Practice"</NavLink>
+        <NavLink to="/"><Icon name={icons.target}/>"Practice"</NavLink>
         if @is_tutor {
-          <NavLink section="exercises"><Icon name={icons.notebook_pen}/>"Exercises"</NavLink>
-          <NavLink section="learners"><Icon name={icons.footprints}/>"Learners"</NavLink>
-          <NavLink section="people"><Icon name={icons.users}/>"People"</NavLink>
+          <NavLink to="/exercises"><Icon name={icons.notebook_pen}/>"Exercises"</NavLink>
+          <NavLink to="/learners"><Icon name={icons.footprints}/>"Learners"</NavLink>
+          <NavLink to="/people"><Icon name={icons.users}/>"People"</NavLink>
         } else {
-          <NavLink section="progress"><Icon name={icons.footprints}/>"Your progress"</NavLink>
+          <NavLink to="/progress"><Icon name={icons.footprints}/>"Your progress"</NavLink>
         }
       </nav>
       <div class="row">
@@ -51,10 +51,10 @@ pub view Shell(children: view()) in Layout {
   <toasts.ToastList/>
 }
 
-view NavLink(section: Str, children: view()) {
-  live is_current = (router.segments().first() else "") == section
+view NavLink(to: Href, children: view()) {
+  live is_current = "/{router.segments().first() else ""}" == "{to}"
 
-  <a href="/{section}" aria-current={if @is_current { "page" }}>
+  <a href={to} aria-current={if @is_current { "page" }}>
     children()
   </a>
 }
