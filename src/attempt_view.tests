@@ -67,6 +67,16 @@ test "quick presses each count once, whatever the network does" with scenarios, 
   })
 }
 
+test "a double click is two moves, and so is a quick second Enter" with scenarios, test_tabs {
+  play(() => {
+    (_, tab) = ann_practicing(library)
+    tab.double_click("Next item")
+    expect tab.count(css(".trail li")) == 2
+    for _ in 0..2 { tab.press_in("Next item", "enter") }
+    expect tab.count(css(".trail li")) == 4
+  })
+}
+
 test "a window that's behind is refused with all its presses, and catches up"
     with scenarios, test_tabs {
   play(() => {

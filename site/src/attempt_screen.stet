@@ -46,8 +46,9 @@ view Practice(number: Int, attempt: ShownAttempt) {
   // it were meant for somewhere else, so they're dropped.
   var waiting: List<Move> = []
 
+  // One run sends all that are waiting, so those queued behind it find nothing left to do.
   action send_waiting(first_seen: Int) {
-    skip if running
+    queue if running  // Otherwise the page would take a quick second press for a slip, and drop it.
 
     var moves_seen = first_seen
     while not @waiting.is_empty() {
