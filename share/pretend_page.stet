@@ -35,8 +35,11 @@ pub fn PretendPage.item_at(self, position: Position) -> Item? { @items.get(posit
 
 pub fn PretendPage.target_item(self) -> Item { @items[@target - 1] }
 
-// What a screen reader would say.
-pub fn Item.spoken(self) -> Text { "{@kind.label}: {@label}" }
+// What a screen reader would say. It ends as a sentence does, so that the voice pauses after it.
+pub fn Item.spoken(self) -> Text {
+  has_ending = @label.bytes.last() is some('.' | '?' | '!' | ':')
+  "{@kind.label}: {@label}{if has_ending { "" } else { "." }}"
+}
 
 // How a sentence refers to it.
 pub fn Item.named(self) -> Text { "the {@kind.name} “{@label.strip_suffix(".") else @label}”" }

@@ -18,5 +18,6 @@ pub fn DrawnPage.page(self) -> PretendPage {
   page_of(kinds.map(kind => "{Char(kind.name[0])}").join(""), before.size + 1, jumps: @jumps)
 }
 
-expect page_of("hlft", 2).target_item().spoken() == "Link: l2"
+expect page_of("hlft", 2).target_item().spoken() == "Link: l2."
+expect Item { kind: :text, label: "Lost?" }.spoken() == "Text: Lost?"
 expect page_of("hlft", 3).target_item().named() == "the field “f3”"

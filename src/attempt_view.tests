@@ -20,19 +20,19 @@ test "each press says where it landed, and leaves the focus on its button"
   play(() => {
     (_, tab) = ann_practicing(library)
     expect tab.is_visible("Your target is the link “Renew”")
-    expect speech(tab) == ["Top of the page", "0 moves."]
+    expect speech(tab) == ["Top of the page.", "0 moves."]
     expect not tab.is_visible("Next field") and not tab.is_visible("Previous field")
 
     tab.click("Next heading")
-    expect speech(tab) == ["Heading: Welcome", "1 move."] and tab.is_focused("Next heading")
+    expect speech(tab) == ["Heading: Welcome.", "1 move."] and tab.is_focused("Next heading")
     tab.click("Previous heading")
     tab.click("Previous item")
     tab.click("Repeat position and target")
-    expect speech(tab) == ["Link: Contact", "3 moves. Your target is the link “Renew”."]
+    expect speech(tab) == ["Link: Contact.", "3 moves. Your target is the link “Renew”."]
     expect tab.texts(css(".trail li")) == [
-      "Next heading. Heading: Welcome",
+      "Next heading. Heading: Welcome.",
       "Previous heading. No previous heading. Still at the heading “Welcome”.",
-      "Previous item. Link: Contact",
+      "Previous item. Link: Contact.",
     ]
   })
 }
@@ -45,14 +45,14 @@ test "the keys make the same moves, and a jump says when it wraps" with scenario
     }
 
     expect tab.texts(css(".trail li")) == [
-      "Previous link. Wrapped to the bottom. Link: Help",
-      "Next heading. Wrapped to the top. Heading: Welcome",
-      "Next item. Link: News",
-      "Previous item. Heading: Welcome",
-      "Next field. Field: Search",
-      "Next link. Link: Help",
-      "Previous field. Field: Search",
-      "Previous heading. Heading: Borrowing",
+      "Previous link. Wrapped to the bottom. Link: Help.",
+      "Next heading. Wrapped to the top. Heading: Welcome.",
+      "Next item. Link: News.",
+      "Previous item. Heading: Welcome.",
+      "Next field. Field: Search.",
+      "Next link. Link: Help.",
+      "Previous field. Field: Search.",
+      "Previous heading. Heading: Borrowing.",
     ]
   })
 }
@@ -63,7 +63,7 @@ test "quick presses each count once, whatever the network does" with scenarios, 
     tab.set_network(each(:late_request(1s), :lost_request(1), :lost_reply(1), :repeat(5s)))
     for _ in 0..3 { tab.click("Next link") }
     wait(45s)
-    expect speech(tab) == ["Link: Contact", "3 moves."]
+    expect speech(tab) == ["Link: Contact.", "3 moves."]
   })
 }
 
@@ -86,11 +86,11 @@ test "a window that's behind is refused with all its presses, and catches up"
     for _ in 0..2 { tab.click("Next item") }
     wait(10s)
     expect tab.has_text(css("body"), "You had already moved on, perhaps in another window")
-    expect speech(tab) == ["Heading: Welcome", "1 move."]
+    expect speech(tab) == ["Heading: Welcome.", "1 move."]
 
     tab.set_network(:ok)
     tab.click("Next item")
-    expect speech(tab) == ["Link: News", "2 moves."]
+    expect speech(tab) == ["Link: News.", "2 moves."]
   })
 }
 
@@ -106,11 +106,11 @@ test "on the target, a learner gets their count, a shortest route and advice"
     expect tab.texts(css(".directions li"))
       == ["Next heading twice, to the heading “Borrowing”.", "Next link, to the link “Renew”."]
     expect tab.texts(css(".trail li")) == [
-      "Next link. Link: Home Missed shortcut: Next heading would have gone to the heading “Welcome”.",
-      "Next link. Link: Events",
-      "Next link. Link: Contact",
-      "Next link. Link: News",
-      "Next link. Link: Renew",
+      "Next link. Link: Home. Quicker: Next heading would have gone to the heading “Welcome”.",
+      "Next link. Link: Events.",
+      "Next link. Link: Contact.",
+      "Next link. Link: News.",
+      "Next link. Link: Renew.",
     ]
     expect tab.texts(css(".outline li")).filter(it => it.contains("Shortest")) == [
       "Heading: Welcome Shortest route, move 1",

@@ -41,7 +41,7 @@ test "a learner's list has the published exercises, and their own best at each"
     expect tab.is_visible("You've found a shortest route in 1 of 4.")
 
     tab.click("Continue Depot")
-    expect tab.texts(css(".said")) == ["Link: Home"]
+    expect tab.texts(css(".said")) == ["Link: Home."]
   })
 }
 

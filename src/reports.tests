@@ -58,7 +58,7 @@ test "a tutor watches a route as it's made, and another learner can't" with scen
     _ = walk(ann, publish(tutor, library), [])
     tab = tutor.open_tab("/learners/{ann_id}/attempts/1")
     _ = ann.send(Server.practice.press(1, 0, :next_heading))
-    expect becomes_true(5s, () => tab.is_visible("Next heading. Heading: Welcome"))
+    expect becomes_true(5s, () => tab.is_visible("Next heading. Heading: Welcome."))
 
     expect bo.open_tab("/learners/{ann_id}/attempts/1").is_visible("That's only for tutors.")
     expect bo.open_tab("/attempts/1").is_visible("There's no such attempt.")

@@ -59,7 +59,7 @@ fn advice_on(page: PretendPage, route: [JudgedMove]) -> Map<Int, Text> {
     :missed_shortcut(jump) = judged.verdict else continue
     end = moves.landing(page, judged.start, jump)
     if mentioned.add((jump, end)) {
-      advice[index] = "Missed shortcut: {jump.label} would have gone to {words.place(page, end)}."
+      advice[index] = "Quicker: {jump.label} would have gone to {words.place(page, end)}."
     }
   }
 

@@ -3,7 +3,7 @@ import ../../src/attempt_view { HeardMove }
 
 // Where a move left them. Before the first move, `heard` is none.
 pub fn sentence(heard: HeardMove?) -> Text {
-  place = heard?.item?.spoken() else "Top of the page"
+  place = heard?.item?.spoken() else "Top of the page."
   last = heard else return place
   match last.effect {
     :moved => place
