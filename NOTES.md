@@ -6,6 +6,7 @@ The brief is silent on these, so each is a decision that the owner may want to c
 - **Whose learners are they?** One site is one school. Every learner gets every published exercise, and every tutor sees every learner's routes. There are no classes.
 - **Which moves did a learner "have"?** Next item and Previous item always, and whichever of the heading, link and field jumps the tutor had switched on when the attempt began.
 - **What is a neglected jump?** A jump is a *shortcut* where it starts a shortest route to the target, and neither Next item nor Previous item does. A learner neglects a jump if they missed more of its shortcuts than they took, over their last 20 ended attempts.
+- **Is a miss fair on a page that the learner has never met?** Shortcuts are judged with the whole page known, so sensible exploring can count as a miss. The figures are for a tutor to read, and aren't a grade.
 - **May a learner try again after seeing the answer?** Yes. Those tries count towards their habits too, so the tutor is shown each learner's first try beside their best.
 
 ## Rules that must always hold
@@ -21,7 +22,7 @@ Practice:
 
 - The shortest route reaches the target, and no route is shorter.
 - The shortest route uses only the moves that the learner had.
-- Until they finish or give up, a learner isn't told the shortest route, its length, or any item but the target and those they landed on.
+- Until they finish or give up, a learner isn't told the shortest route, its length, or any item but the target and those they landed on. They can still read their own earlier attempts.
 - A move sent from an outdated position is refused, and isn't counted.
 - Each press counts once. No move is taken back, and an attempt that has ended never changes.
 - Editing, unpublishing or deleting an exercise doesn't change an attempt that has begun.
@@ -36,4 +37,7 @@ Practice:
 - The target can't read the same as another item, since a learner couldn't tell which was meant.
 - A page has at most 150 items of 200 characters each, and an attempt at most 1,000 moves.
 - A shortcut counts once in an attempt, however long the learner walked beside it. It isn't missed if they took it in the end, or made another move that was just as good. If two jumps would have done, only the one that the app suggests is missed.
-- Tutors can practice too, even on drafts. They're left out of the lists of learners.
+- Tutors can practice too, even on drafts. They're left out of the lists of learners, as are disabled accounts.
+- Quick presses all count, in order. If one is refused or reaches the target, those waiting behind it are dropped.
+- A learner's best try is the one with the fewest extra moves, even if the page has been edited since.
+- Exercises are listed in the order that they were written. Loading the samples skips any whose title is already there.
