@@ -1,6 +1,6 @@
 // Scenes in which a learner uses the page.
 import test_tabs { BrowserTab, css }
-import server/scenarios { TestClient, wait }
+import server/scenarios { TestClient, becomes_true, wait }
 import ./account { joined, signed_in }
 import ./exercises { Details, library, publish }
 import ./main { play }
@@ -91,6 +91,18 @@ test "a window that's behind is refused with all its presses, and catches up"
     tab.set_network(:ok)
     tab.click("Next item")
     expect speech(tab) == ["Link: News.", "2 moves."]
+  })
+}
+
+test "if a press can't be sent, those behind it are dropped too" with scenarios, test_tabs {
+  play(() => {
+    (_, tab) = ann_practicing(library)
+    tab.set_network(:offline)
+    for label in ["Next heading", "Next link"] { tab.click(label) }
+    expect becomes_true(1m, () => tab.has_text(css("body"), "The server can't be reached"))
+    tab.set_network(:ok)
+    wait(1m)
+    expect speech(tab) == ["Top of the page.", "0 moves."]
   })
 }
 
