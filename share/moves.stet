@@ -16,6 +16,14 @@ pub table Move     | label: Str         | is_forward: Bool | seeks: Kind? {
 pub fn Move.is_jump(self) -> Bool { @seeks is not none }
 
 pub fn Move.is_offered(self, jumps: Jumps) -> Bool {
+  claim result == match @seeks {
+    none => true
+    some(:heading) => jumps.headings
+    some(:link) => jumps.links
+    some(:field) => jumps.fields
+    some(:text) => false
+  }
+
   match self {
     :previous_item | :next_item => true
     :previous_heading | :next_heading => jumps.headings
@@ -33,7 +41,10 @@ fn stops_at(page: PretendPage, move: Move, position: Int) -> Bool {
 // Looks from `start` to the end of the page that the move is heading for.
 fn nearest_stop(page: PretendPage, start: Int, move: Move) -> Position? {
   require 0 <= start <= page.items.size + 1
-  claim if result is some(found) { 1 <= found <= page.items.size }
+  claim match result {
+    some(found) => is_nearest_ahead(page, start, move, found)
+    none => has_none_ahead(page, start, move)
+  }
 
   if move.is_forward {
     for position in start + 1..=page.items.size {
@@ -52,6 +63,20 @@ fn nearest_stop(page: PretendPage, start: Int, move: Move) -> Position? {
 pub fn landing(page: PretendPage, start: Position, move: Move) -> Position {
   require start <= page.items.size
   claim result <= page.items.size
+
+  spec may_wrap = page.jumps.wrap and move is not (:next_item | :previous_item)
+  spec far_end = if goes_down(move) { 0 } else { page.items.size + 1 }
+  claim if not has_none_ahead(page, start, move) {
+    is_nearest_ahead(page, start, move, result)
+  } else if may_wrap and not has_none_ahead(page, far_end, move) {
+    is_nearest_ahead(page, far_end, move, result)
+  } else {
+    result == start
+  }
+
+  // Nobody is put on the wrong kind of item, or sent the wrong way on a page that doesn't wrap.
+  claim result == start or is_sought(page, move, result)
+  claim page.jumps.wrap or not is_ahead(move, result, start)
 
   // Steps alone reach every item, so no page is a dead end, whichever jumps are switched off.
   claim if move is :next_item and start < page.items.size { result == start + 1 }
@@ -93,4 +118,40 @@ pub spec fn position_after(page: PretendPage, route: [Move]) -> Position {
 
   last = route.last() else return top
   landing(page, position_after(page, route[..route.size - 1]), last)
+}
+
+// ## What each move means
+// These go by a move's name, and not by the table's columns, so that a slip there is caught too.
+
+spec fn goes_down(move: Move) -> Bool {
+  move is :next_item | :next_heading | :next_link | :next_field
+}
+
+spec fn is_sought(page: PretendPage, move: Move, position: Int) -> Bool {
+  1 <= position <= page.items.size and match move {
+    :previous_item | :next_item => true
+    :previous_heading | :next_heading => page.items[position - 1].kind is :heading
+    :previous_link | :next_link => page.items[position - 1].kind is :link
+    :previous_field | :next_field => page.items[position - 1].kind is :field
+  }
+}
+
+spec fn is_ahead(move: Move, start: Int, position: Int) -> Bool {
+  if goes_down(move) { position > start } else { position < start }
+}
+
+spec fn has_none_ahead(page: PretendPage, start: Int, move: Move) -> Bool {
+  every position in 1..=page.items.size {
+    not (is_ahead(move, start, position) and is_sought(page, move, position))
+  }
+}
+
+spec fn is_nearest_ahead(page: PretendPage, start: Int, move: Move, found: Int) -> Bool {
+  is_ahead(move, start, found)
+    and is_sought(page, move, found)
+    and every passed in 1..=page.items.size {
+      if is_ahead(move, start, passed) and is_ahead(move, passed, found) {
+        not is_sought(page, move, passed)
+      }
+    }
 }
