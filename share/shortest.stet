@@ -39,7 +39,7 @@ pub proof fn no_route_is_shorter(page: PretendPage, other: [Move]) {
   require position_after(page, other) == page.target
   claim route(page).size <= other.size
 
-  gains_at_most_one_a_move(page, distances(page), other)
+  gains_at_most_one_a_move(page, distances(page), other, 0)
 }
 
 // Whether this move starts a shortest route from `position`. `left` is the page's `distances`.
@@ -143,13 +143,26 @@ spec fn is_settled(page: PretendPage, left: [Distance], position: Position) -> B
   }
 }
 
-proof fn gains_at_most_one_a_move(page: PretendPage, left: [Distance], taken: [Move]) {
-  require left.size == page.items.size + 1
+// This is about the part of a route that follows its first `skipped` moves.
+proof fn gains_at_most_one_a_move(page: PretendPage, left: [Distance], taken: [Move], skipped: Int) {
+  require left.size == page.items.size + 1 and 0 <= skipped <= taken.size
   require every position in 0..left.size { is_settled(page, left, position) }
   require every move in taken { move.is_offered(page.jumps) }
-  claim left[top] <= left[position_after(page, taken)] + taken.size
+  claim left[position_after(page, taken[..skipped])] <= left[position_after(page, taken)] + taken.size - skipped
 
-  if taken.size > 0 {
-    gains_at_most_one_a_move(page, left, taken[..taken.size - 1])
+  if taken.size > skipped {
+    gains_at_most_one_a_move(page, left, taken[..taken.size - 1], skipped)
   }
+}
+
+// No move gains more than one, so a route that's as short as can be has none that gains less.
+pub proof fn each_move_gains_one(page: PretendPage, taken: [Move], index: Int) {
+  require every move in taken { move.is_offered(page.jumps) }
+  require position_after(page, taken) == page.target and 0 <= index < taken.size
+  require taken.size == route(page).size
+  spec start = position_after(page, taken[..index])
+  claim distances(page)[landing(page, start, taken[index])] + 1 == distances(page)[start]
+
+  gains_at_most_one_a_move(page, distances(page), taken[..index], 0)
+  gains_at_most_one_a_move(page, distances(page), taken, index + 1)
 }

@@ -2,7 +2,7 @@
 //
 // A jump is a *shortcut* where it starts a shortest route to the target, and neither step does.
 import ../share/moves { Move, landing, position_after }
-import ../share/pretend_page { Position, PretendPage, top }
+import ../share/pretend_page { Position, PretendPage, max_items, top }
 import ../share/shortest { Distance, gets_closer }
 
 pub type Verdict = took_shortcut | missed_shortcut(Move) | neither
@@ -16,6 +16,7 @@ pub data Tally { jump: Move, taken: Int, missed: Int }
 pub fn Tally.is_neglected(self) -> Bool { @missed > @taken }
 
 const jumps: List<Move> = Move.all.filter(move => move.is_jump())
+const positions: List<Position> = List.filled_by(max_items + 1, index => Position(index))
 
 pub fn judge(page: PretendPage, route: [Move]) -> List<JudgedMove> {
   claim result.size == route.size
@@ -66,28 +67,72 @@ fn verdict(page: PretendPage, left: [Distance], start: Position, move: Move) -> 
 // A tally for each jump. A shortcut is known by where it lands, so that walking past ten items to a
 // heading is one miss, and not ten.
 pub fn of_route(page: PretendPage, route: [Move]) -> List<Tally> {
-  var taken = Set<(Move, Position)>(), missed = Set<(Move, Position)>()
-  for judged in judge(page, route) {
-    match judged.verdict {
-      :took_shortcut => _ = taken.add((judged.move, landing(page, judged.start, judged.move)))
-      :missed_shortcut(jump) => _ = missed.add((jump, landing(page, judged.start, jump)))
-      :neither => {}
+  claim result.map(tally => tally.jump) == jumps
+  claim every tally in result { is_true_tally(page, judge(page, route), tally) }
+
+  // Nobody is said to have missed a jump that they didn't have.
+  claim every tally in result { tally.jump.is_offered(page.jumps) or tally.missed == 0 }
+
+  judged = judge(page, route)
+  jumps.map(jump => tally_of(page, judged, jump))
+}
+
+fn tally_of(page: PretendPage, route: [JudgedMove], jump: Move) -> Tally {
+  claim result.jump == jump and is_true_tally(page, route, result)
+  claim result.missed == 0 or any judged in route { judged.verdict == :missed_shortcut(jump) }
+
+  var taken = Set<Position>(), passed = Set<Position>()
+  for done, judged in route {
+    invariant every end: Position { taken.has(end) == was_taken(page, route[..done], jump, end) }
+    invariant every end: Position {
+      passed.has(end) == was_passed(page, route[..done], jump, end)
+    }
+
+    if judged.verdict is :took_shortcut and judged.move == jump {
+      _ = taken.add(landing(page, judged.start, jump))
+    } else if judged.verdict == :missed_shortcut(jump) {
+      _ = passed.add(landing(page, judged.start, jump))
     }
   }
 
-  jumps.map(jump => Tally {
+  proof count_same(positions, end => taken.has(end), end => was_taken(page, route, jump, end))
+  proof count_same(
+    positions,
+    end => passed.has(end) and not taken.has(end),
+    end => was_missed(page, route, jump, end),
+  )
+  Tally {
     jump,
-    taken: taken.count(shortcut => shortcut.0 == jump),
-    missed: missed.count(shortcut => shortcut.0 == jump and not taken.has(shortcut)),
-  })
+    taken: positions.count(end => taken.has(end)),
+    missed: positions.count(end => passed.has(end) and not taken.has(end)),
+  }
 }
 
 // Adds up the tallies of several routes, into one for each jump.
 pub fn total(tallies: [Tally]) -> List<Tally> {
+  claim result.map(sum => sum.jump) == jumps
+  claim every sum in result {
+    sum.taken == times_taken(tallies, sum.jump) and sum.missed == times_missed(tallies, sum.jump)
+  }
+
   jumps.map(jump => {
     own = tallies.filter(tally => tally.jump == jump)
     Tally { jump, taken: own.sum(it => it.taken), missed: own.sum(it => it.missed) }
   })
+}
+
+// Nobody is said to have missed a jump on a route that was as short as can be.
+pub proof fn shortest_route_misses_nothing(page: PretendPage, route: [Move]) {
+  require every move in route { move.is_offered(page.jumps) }
+  require position_after(page, route) == page.target and route.size == shortest.route(page).size
+  claim every judged in judge(page, route) { judged.verdict is not :missed_shortcut(_) }
+  claim every tally in of_route(page, route) { tally.missed == 0 }
+
+  prove every i, move in route {
+    starts_shortest_route(page, position_after(page, route[..i]), move)
+  } by {
+    shortest.each_move_gains_one(page, route, i)
+  }
 }
 
 // ## What the claims mean
@@ -118,4 +163,40 @@ spec fn is_fair(page: PretendPage, start: Position, move: Move, given: Verdict) 
     :missed_shortcut(jump) => misses(page, start, move, jump)
     :neither => every jump: Move { not is_shortcut(page, start, jump) }
   }
+}
+
+spec fn was_taken(page: PretendPage, route: [JudgedMove], jump: Move, end: Position) -> Bool {
+  any judged in route {
+    judged.verdict is :took_shortcut
+      and judged.move == jump
+      and lands_on(page, judged.start, jump, end)
+  }
+}
+
+spec fn was_passed(page: PretendPage, route: [JudgedMove], jump: Move, end: Position) -> Bool {
+  any judged in route {
+    judged.verdict == :missed_shortcut(jump) and lands_on(page, judged.start, jump, end)
+  }
+}
+
+spec fn was_missed(page: PretendPage, route: [JudgedMove], jump: Move, end: Position) -> Bool {
+  was_passed(page, route, jump, end) and not was_taken(page, route, jump, end)
+}
+
+spec fn lands_on(page: PretendPage, start: Position, jump: Move, end: Position) -> Bool {
+  start <= page.items.size and landing(page, start, jump) == end
+}
+
+// Counting the places where they land counts each shortcut once.
+spec fn is_true_tally(page: PretendPage, route: [JudgedMove], tally: Tally) -> Bool {
+  tally.taken == positions.count(end => was_taken(page, route, tally.jump, end))
+    and tally.missed == positions.count(end => was_missed(page, route, tally.jump, end))
+}
+
+pub spec fn times_taken(tallies: [Tally], jump: Move) -> Int {
+  tallies.sum(tally => if tally.jump == jump { tally.taken } else { 0 })
+}
+
+pub spec fn times_missed(tallies: [Tally], jump: Move) -> Int {
+  tallies.sum(tally => if tally.jump == jump { tally.missed } else { 0 })
 }
