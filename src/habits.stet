@@ -15,7 +15,10 @@ pub data Tally { jump: Move, taken: Int, missed: Int }
 
 pub fn Tally.is_neglected(self) -> Bool { @missed > @taken }
 
-const jumps: List<Move> = Move.all.filter(move => move.is_jump())
+pub const jumps: List<Move> = Move.all.filter(move => move.is_jump())
+
+claim every move: Move { jumps.has(move) == (move is not (:next_item | :previous_item)) }
+
 const positions: List<Position> = List.filled_by(max_items + 1, index => Position(index))
 
 pub fn judge(page: PretendPage, route: [Move]) -> List<JudgedMove> {

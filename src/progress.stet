@@ -3,7 +3,7 @@ import fields
 import server/backend { User }
 import ../share/recent { recent_attempts }
 import ./access
-import ./attempt { Attempt }
+import ./attempt { Attempt, Outcome }
 import ./habits { Tally }
 import ./state { State }
 
@@ -57,7 +57,22 @@ pub fn record_of(db: State, user: User, learner_id: Str) -> Record {
 
 // An attempt that's under way is left out, since its misses would hint at the shortest route.
 pub fn habits_of(db: State, user: User, learner_id: Str) -> List<Habit> {
-  outcomes = access.latest_outcomes(db, user, learner_id, recent_attempts)
+  habits_from(access.latest_outcomes(db, user, learner_id, recent_attempts))
+}
+
+fn habits_from(outcomes: [Outcome]) -> List<Habit> {
+  spec tallies = outcomes.flat_map(outcome => outcome.tallies)
+  claim result.size == habits.jumps.size
+  claim every i, jump in habits.jumps {
+    result[i].jump == jump.label
+      and result[i].taken == habits.times_taken(tallies, jump)
+      and result[i].missed == habits.times_missed(tallies, jump)
+  }
+
+  claim every habit in result {
+    (habit.standing is :neglected) == (habit.missed > habit.taken)
+  }
+
   habits.total(outcomes.flat_map(outcome => outcome.tallies)).map(tally => Habit {
     jump: tally.jump.label,
     standing: standing_of(tally),
@@ -73,6 +88,13 @@ fn standing_of(tally: Tally) -> Standing {
 
 pub fn score_of(tried: Attempt) -> Score {
   claim (result is :under_way) == (tried.outcome is none)
+  claim match result {
+    :under_way => true
+    :gave_up(moves) => moves == tried.route.size and tried.outcome?.is_reached == false
+    :reached(moves, fewest) => moves == tried.route.size
+      and tried.outcome?.is_reached == true
+      and tried.outcome?.fewest == fewest
+  }
 
   outcome = tried.outcome else return :under_way
   if outcome.is_reached {
@@ -85,6 +107,15 @@ pub fn score_of(tried: Attempt) -> Score {
 // The page may have been edited between attempts, so the best is the one with the fewest extra
 // moves. If none reached the target, it's the latest that ended.
 pub fn best_of(scores: [Score]) -> Score? {
+  claim (result is none) == scores.all(score => score is :under_way)
+  claim if result is some(best) { scores.has(best) and best is not :under_way }
+  claim every score in scores {
+    if score is :reached(moves, fewest) and moves - fewest < Int.max_value() {
+      result is some(:reached(best_moves, best_fewest))
+        and best_moves - best_fewest <= moves - fewest
+    }
+  }
+
   scores.filter(score => score is not :under_way).reversed().min_by(score => {
     if score is :reached(moves, fewest) { moves - fewest } else { Int.max_value() }
   })
