@@ -144,11 +144,17 @@ spec fn is_settled(page: PretendPage, left: [Distance], position: Position) -> B
 }
 
 // This is about the part of a route that follows its first `skipped` moves.
-proof fn gains_at_most_one_a_move(page: PretendPage, left: [Distance], taken: [Move], skipped: Int) {
+proof fn gains_at_most_one_a_move(
+  page: PretendPage,
+  left: [Distance],
+  taken: [Move],
+  skipped: Int,
+) {
   require left.size == page.items.size + 1 and 0 <= skipped <= taken.size
   require every position in 0..left.size { is_settled(page, left, position) }
   require every move in taken { move.is_offered(page.jumps) }
-  claim left[position_after(page, taken[..skipped])] <= left[position_after(page, taken)] + taken.size - skipped
+  claim left[position_after(page, taken[..skipped])]
+    <= left[position_after(page, taken)] + taken.size - skipped
 
   if taken.size > skipped {
     gains_at_most_one_a_move(page, left, taken[..taken.size - 1], skipped)
@@ -160,6 +166,7 @@ pub proof fn each_move_gains_one(page: PretendPage, taken: [Move], index: Int) {
   require every move in taken { move.is_offered(page.jumps) }
   require position_after(page, taken) == page.target and 0 <= index < taken.size
   require taken.size == route(page).size
+
   spec start = position_after(page, taken[..index])
   claim distances(page)[landing(page, start, taken[index])] + 1 == distances(page)[start]
 

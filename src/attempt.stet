@@ -1,7 +1,7 @@
 // One learner's try at one exercise, and how a move or giving up changes it.
 import calls
 import ../share/moves { Move, end_of }
-import ../share/pretend_page { PretendPage }
+import ../share/pretend_page { PretendPage, top }
 import ../share/shortest
 import ./habits { Tally }
 import ./state { Content }
@@ -34,6 +34,8 @@ pub fn Attempt.after_move(self, moves_seen: Int, move: Move) -> Attempt {
     result.route == @route + [move] and result.content == @content
   }
 
+  claim if succeeds { result.has_true_outcome() }
+
   claim if succeeds {
     (result.outcome is not none) == (moves.position_after(page, result.route) == page.target)
   }
@@ -61,6 +63,8 @@ pub fn Attempt.given_up(self, moves_seen: Int) -> Attempt {
     result.route == @route and result.outcome?.is_reached == false
   }
 
+  claim if succeeds and @has_true_outcome() { result.has_true_outcome() }
+
   @check_up_to_date(moves_seen)
   Attempt { ..self, outcome: outcome_of(@content.page, @route, false) }
 }
@@ -76,4 +80,31 @@ fn Attempt.check_up_to_date(self, moves_seen: Int) {
 
 fn outcome_of(page: PretendPage, route: [Move], is_reached: Bool) -> Outcome {
   Outcome { is_reached, fewest: shortest.route(page).size, tallies: habits.of_route(page, route) }
+}
+
+// It's "reached" exactly when the route ends on the target, and `fewest` is the shortest length.
+pub fn Attempt.has_true_outcome(self) -> Bool {
+  is_on_target = end_of(@content.page, @route) == @content.page.target
+  outcome = @outcome else return not is_on_target
+  outcome.is_reached == is_on_target and outcome.fewest == shortest.route(@content.page).size
+}
+
+// Whether a move was made from the target, where the attempt should have ended.
+pub fn Attempt.overran_target(self) -> Bool {
+  spec page = @content.page
+  claim result
+    == any done in 0..@route.size { moves.position_after(page, @route[..done]) == page.target }
+
+  var position = top
+  for done, move in @route {
+    invariant position == moves.position_after(page, @route[..done])
+    invariant every earlier in 0..done {
+      moves.position_after(page, @route[..earlier]) != page.target
+    }
+
+    if position == @content.page.target { return true }
+    position = moves.landing(@content.page, position, move)
+  }
+
+  false
 }

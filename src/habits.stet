@@ -17,7 +17,9 @@ pub fn Tally.is_neglected(self) -> Bool { @missed > @taken }
 
 pub const jumps: List<Move> = Move.all.filter(move => move.is_jump())
 
-claim every move: Move { jumps.has(move) == (move is not (:next_item | :previous_item)) }
+claim every move: Move {
+  jumps.has(move) == (move is not (:next_item | :previous_item))
+}
 
 const positions: List<Position> = List.filled_by(max_items + 1, index => Position(index))
 

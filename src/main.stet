@@ -17,8 +17,8 @@ import ./people
 import ./routes
 import ./state { database }
 
-// Apart from the rules, only access.opened can look inside a saved attempt.
-claim never uses private_rows.read_as except [access.opened, state.State.rules]
+// Apart from the store's rules and invariants, only access.opened can look inside a saved attempt.
+claim never uses private_rows.read_as except [access.opened, state.State.rules, state.ends_truly]
 
 fn main() {
   system.private_file_modes()  // so that this machine's other users can't read what it saves

@@ -6,6 +6,7 @@ import server/saved_state
 import server/store
 import ../share/pretend_page { PretendPage }
 import ./attempt { Attempt }
+import ./habits
 import ./roles { Role }
 
 // A form shows the message that follows each `where`.
@@ -99,10 +100,49 @@ pub State is saved_state.Stored {
     })
 
     kept_in_order =
-      tx.keeps_rule("an attempt starts afresh, and only grows until it ends", in_order)
+      tx.keeps_rule("an attempt starts afresh, and grows a move at a time until it ends", in_order)
     proved require kept_in_order
+
+    // This isn't an invariant, so that old tallies can stay if the idea of a shortcut changes.
+    is_tallied = attempts.all_changes(before.attempts, (_, _, new_row) => {
+      later = new_row?.read(reader) else return false
+      outcome = later.outcome else return true
+      outcome.tallies == habits.of_route(later.content.page, later.route)
+    })
+
+    kept_is_tallied = tx.keeps_rule("an attempt's tallies are those of its route", is_tallied)
+    proved require kept_is_tallied
+
+    // No mutation can break what `invariants` tests.
+    if not tx.skips_proof {
+      proved require if before.is_valid() { after.is_valid() }
+    }
+  }
+
+  // These are true of all the saved rows, and a new release tests them before it starts.
+  fn invariants(before: State, after: State, edit checks: saved_state.Checks) {
+    all_true = after.attempts.all_changes(before.attempts, (_, _, new_row) => {
+      stored = new_row else return true
+      ends_truly(stored)
+    })
+
+    checks.guard_rule("an attempt stops at its target, and its outcome is true", all_true)
   }
 }
+
+spec fn State.is_valid(self) -> Bool {
+  every key: AttemptKey {
+    if @attempts.row(key) is some(stored) { ends_truly(stored) }
+  }
+}
+
+fn ends_truly(stored: Private<Attempt>) -> Bool {
+  stored.read(private_rows.read_as(stored.owner)) is some(saved)
+    and saved.has_true_outcome()
+    and not saved.overran_target()
+}
+
+pub proof fn new_state_is_valid() { claim State {}.is_valid() }
 
 fn is_fresh_start(db: State, started: Attempt, role: Int) -> Bool {
   exercise = db.exercises.get(started.exercise_id) else return false
@@ -116,6 +156,6 @@ fn goes_on_from(earlier: Attempt, later: Attempt) -> Bool {
   earlier.outcome is none
     and later.exercise_id == earlier.exercise_id
     and later.content == earlier.content
-    and earlier.route.size <= later.route.size
+    and earlier.route.size <= later.route.size <= earlier.route.size + 1
     and later.route[..earlier.route.size] == earlier.route
 }

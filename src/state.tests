@@ -1,4 +1,4 @@
-// These tests break each rule in `State.rules` on purpose. The mutations never do, so nothing else
+// These tests break each of the store's rules on purpose. The mutations never do, so nothing else
 // would notice if a rule were weakened or removed.
 import ../share/moves { Move }
 import ../share/pretend_page { page_of }
@@ -19,7 +19,10 @@ fn attempt_with(route: [Move], outcome: Outcome? = none) -> Attempt {
   }
 }
 
-const gave_up = Outcome { is_reached: false, fewest: 2, tallies: [] }
+fn ended(route: [Move], is_reached: Bool, fewest: Int = 2) -> Attempt {
+  tallies = habits.of_route(exercise_by("tess").content.page, route)
+  attempt_with(route, outcome: Outcome { is_reached, fewest, tallies })
+}
 
 // Returns whether the rules let `user_id` make this edit. Tess has an exercise and a draft. Ann has
 // given up her first attempt, and made one move in her second.
@@ -27,7 +30,7 @@ fn is_allowed(user_id: Str, role: Role, make_edit: fn(edit State)) -> Bool {
   var before = State {}
   before.exercises.insert("library", exercise_by("tess"))
   before.exercises.insert("draft", exercise_by("tess", is_published: false))
-  before.attempts.insert(("ann", 1), Private("ann", attempt_with([], outcome: gave_up)))
+  before.attempts.insert(("ann", 1), Private("ann", ended([], false)))
   before.attempts.insert(("ann", 2), Private("ann", attempt_with([:next_item])))
   var after = copy before, tx = saved_state.fake_tx(user_id, Moment.epoch(), role.rank())
   make_edit(edit after)
@@ -74,7 +77,7 @@ fn ann_may_save(number: Int, saved: Attempt) -> Bool {
 test "an attempt starts at the top of a published exercise" {
   expect ann_may_save(3, attempt_with([]))
   expect not ann_may_save(3, attempt_with([:next_item]))
-  expect not ann_may_save(3, attempt_with([], outcome: gave_up))
+  expect not ann_may_save(3, ended([], false))
   expect not ann_may_save(3, Attempt { ..attempt_with([]), exercise_id: each("draft", "gone") })
 }
 
@@ -87,4 +90,30 @@ test "an attempt keeps its page and its moves, and doesn't change once it has en
   easier = Content { ..exercise_by("tess").content, page: page_of("hl", 2) }
   expect not ann_may_save(2, Attempt { ..attempt_with([:next_item]), content: easier })
   expect not ann_may_save(3, Attempt { ..attempt_with([]), content: easier })
+}
+
+test "a change adds one move at most" {
+  expect not ann_may_save(2, attempt_with([:next_item, :next_item, :next_item]))
+}
+
+test "an attempt can't end with another route's tallies" {
+  expect ann_may_save(2, ended([:next_item], false))
+  expect not ann_may_save(2, Attempt { ..ended([:next_link], false), route: [:next_item] })
+}
+
+fn is_true(saved: Attempt) -> Bool { ends_truly(Private("ann", saved)) }
+
+test "an attempt stops at its target, and its outcome is true" {
+  (halfway, whole): (List<Move>, List<Move>) = ([:next_link], [:next_link, :next_link])
+  expect is_true(attempt_with(halfway)) and not is_true(attempt_with(whole))
+  expect is_true(ended(halfway, false)) and not is_true(ended(halfway, true))
+  expect is_true(ended(whole, true)) and not is_true(ended(whole, false))
+  expect not is_true(ended(whole, true, fewest: each(1, 3)))
+  expect not is_true(attempt_with(whole + [:previous_item]))
+  expect not is_true(ended(whole + [:previous_item, :next_item], true))
+}
+
+test "a false outcome isn't saved" {
+  expect not ann_may_save(2, ended([:next_item], true))
+  expect not ann_may_save(2, ended([:next_item], false, fewest: 1))
 }
