@@ -115,5 +115,11 @@ pub fn latest_outcomes(db: State, user: User, learner_id: Str, limit: Int) -> Li
 }
 
 fn numbered(user: User, rows: [(AttemptKey, Private<Attempt>)]) -> List<(Int, Attempt)> {
+  claim every row in rows {
+    if opened(user, row.1) is some(found) {
+      any kept in result { identical(kept.1, found) }
+    }
+  }
+
   rows.filter_map(((key, stored)) => some((key.1, copy (try opened(user, stored)))))
 }

@@ -103,6 +103,19 @@ pub State is saved_state.Stored {
       tx.keeps_rule("an attempt starts afresh, and grows a move at a time until it ends", in_order)
     proved require kept_in_order
 
+    one_at_a_time = attempts.all_changes(before.attempts, (_, old_row, new_row) => {
+      if old_row is not none { return true }
+      started = new_row?.read(reader) else return false
+      earlier =
+        before.attempts.all_with_key(it => it.by_exercise, (started.exercise_id, tx.user_id))
+      not earlier.to_list()
+        .any(((_, stored)) => stored.read(reader) is some(it) and it.outcome is none)
+    })
+
+    kept_one_at_a_time =
+      tx.keeps_rule("a learner has one attempt under way at each exercise", one_at_a_time)
+    proved require kept_one_at_a_time
+
     // This isn't an invariant, so that old tallies can stay if the idea of a shortcut changes.
     is_tallied = attempts.all_changes(before.attempts, (_, _, new_row) => {
       later = new_row?.read(reader) else return false

@@ -74,11 +74,19 @@ fn ann_may_save(number: Int, saved: Attempt) -> Bool {
   is_allowed("ann", :learner, db => db.attempts.put(("ann", number), Private("ann", saved)))
 }
 
+fn bo_may_start(started: Attempt) -> Bool {
+  is_allowed("bo", :learner, db => db.attempts.put(("bo", 1), Private("bo", started)))
+}
+
+test "a learner has one attempt under way at each exercise" {
+  expect not ann_may_save(3, attempt_with([]))
+}
+
 test "an attempt starts at the top of a published exercise" {
-  expect ann_may_save(3, attempt_with([]))
-  expect not ann_may_save(3, attempt_with([:next_item]))
-  expect not ann_may_save(3, ended([], false))
-  expect not ann_may_save(3, Attempt { ..attempt_with([]), exercise_id: each("draft", "gone") })
+  expect bo_may_start(attempt_with([]))
+  expect not bo_may_start(attempt_with([:next_item]))
+  expect not bo_may_start(ended([], false))
+  expect not bo_may_start(Attempt { ..attempt_with([]), exercise_id: each("draft", "gone") })
 }
 
 test "an attempt keeps its page and its moves, and doesn't change once it has ended" {
@@ -89,7 +97,7 @@ test "an attempt keeps its page and its moves, and doesn't change once it has en
 
   easier = Content { ..exercise_by("tess").content, page: page_of("hl", 2) }
   expect not ann_may_save(2, Attempt { ..attempt_with([:next_item]), content: easier })
-  expect not ann_may_save(3, Attempt { ..attempt_with([]), content: easier })
+  expect not bo_may_start(Attempt { ..attempt_with([]), content: easier })
 }
 
 test "a change adds one move at most" {
