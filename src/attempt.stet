@@ -1,7 +1,7 @@
 // One learner's try at one exercise, and how a move or giving up changes it.
 import calls
 import ../share/moves { Move, end_of }
-import ../share/pretend_page { PretendPage, top }
+import ../share/pretend_page { Jumps, PretendPage, top }
 import ../share/shortest
 import ./habits { Tally }
 import ./state { Content }
@@ -25,11 +25,7 @@ pub data Attempt {
 // if later moves have led back to the same item, and it gives away nothing about the page.
 pub fn Attempt.after_move(self, moves_seen: Int, move: Move) -> Attempt {
   spec page = @content.page
-  claim succeeds
-    == (@outcome is none
-      and moves_seen == @route.size
-      and move.is_offered(page.jumps)
-      and @route.size < max_moves)
+  claim succeeds == @accepts(moves_seen, move)
   claim if succeeds {
     result.route == @route + [move] and result.content == @content
   }
@@ -40,21 +36,18 @@ pub fn Attempt.after_move(self, moves_seen: Int, move: Move) -> Attempt {
     (result.outcome is not none) == (moves.position_after(page, result.route) == page.target)
   }
 
-  @check_up_to_date(moves_seen)
-  if not move.is_offered(@content.page.jumps) {
-    fail calls.invalid("{move.label} is switched off in this exercise.")
-  }
-
-  if @route.size >= max_moves {
-    fail calls.invalid(
-      "This attempt has no room for more moves. Give up to see the shortest route."
-    )
-  }
-
+  if @turn().refusal_of_move(moves_seen, move) is some(why) { fail calls.invalid(why) }
   route = @route + [move]
   has_arrived = end_of(@content.page, route) == @content.page.target
   outcome = if has_arrived { some(outcome_of(@content.page, route, true)) } else { none }
   Attempt { ..self, route, outcome }
+}
+
+pub spec fn Attempt.accepts(self, moves_seen: Int, move: Move) -> Bool {
+  @outcome is none
+    and moves_seen == @route.size
+    and move.is_offered(@content.page.jumps)
+    and @route.size < max_moves
 }
 
 pub fn Attempt.given_up(self, moves_seen: Int) -> Attempt {
@@ -65,17 +58,28 @@ pub fn Attempt.given_up(self, moves_seen: Int) -> Attempt {
 
   claim if succeeds and @has_true_outcome() { result.has_true_outcome() }
 
-  @check_up_to_date(moves_seen)
+  if @turn().refusal(moves_seen) is some(why) { fail calls.invalid(why) }
   Attempt { ..self, outcome: outcome_of(@content.page, @route, false) }
 }
 
-fn Attempt.check_up_to_date(self, moves_seen: Int) {
-  if @outcome is not none { fail calls.invalid("This attempt has already ended.") }
-  if moves_seen != @route.size {
-    fail calls.invalid(
-      "You had already moved on, perhaps in another window, so that press wasn't counted."
-    )
-  }
+// A refusal is worded from this alone, so that it can't give the page away.
+pub data Turn { has_ended: Bool, moves_made: Int, jumps: Jumps }
+
+pub fn Attempt.turn(self) -> Turn {
+  Turn { has_ended: @outcome is not none, moves_made: @route.size, jumps: @content.page.jumps }
+}
+
+pub fn Turn.refusal(self, moves_seen: Int) -> Text? {
+  if @has_ended { return "This attempt has already ended." }
+  if moves_seen == @moves_made { return none }
+  "You had already moved on, perhaps in another window, so that press wasn't counted."
+}
+
+pub fn Turn.refusal_of_move(self, moves_seen: Int, move: Move) -> Text? {
+  if @refusal(moves_seen) is some(why) { return why }
+  if not move.is_offered(@jumps) { return "{move.label} is switched off in this exercise." }
+  if @moves_made < max_moves { return none }
+  "This attempt has no room for more moves. Give up to see the shortest route."
 }
 
 fn outcome_of(page: PretendPage, route: [Move], is_reached: Bool) -> Outcome {

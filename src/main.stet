@@ -15,6 +15,7 @@ import server/saved_state
 import ./access
 import ./people
 import ./routes
+import ./secrecy  // so that its proofs are checked
 import ./state { database }
 
 // Apart from the store's rules and invariants, only access.opened can look inside a saved attempt.

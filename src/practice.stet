@@ -1,5 +1,6 @@
 // What a learner does. Each numbers their own attempts from 1, so no call here can even name
 // someone else's.
+import calls
 import server/backend { Tx, User }
 import server/private_rows { Private }
 import ../share/moves { Move }
@@ -38,12 +39,42 @@ export mutation press(
   moves_seen: Int,
   move: Move,
 ) -> Bool {
+  spec was = saved(old db, user, number)
+  claim succeeds == (was is some(tried) and tried.accepts(moves_seen, move))
+  claim if was is some(tried) and tried.turn().refusal_of_move(moves_seen, move) is some(why) {
+    fails calls.CallError(refusal) and identical(refusal, calls.invalid(why))
+  }
+
+  claim if succeeds and was is some(tried) {
+    saved(db, user, number) is some(now)
+      and now.route == tried.route + [move]
+      and result == (moves.position_after(now.content.page, now.route) == now.content.page.target)
+  }
+
   moved = access.attempt_of(db, user, user.id, number).after_move(moves_seen, move)
   db.attempts.put((user.id, number), Private(user.id, moved))
   moved.outcome is not none
 }
 
 export mutation give_up(user: User, edit db: State, number: Int, moves_seen: Int) {
+  spec was = saved(old db, user, number)
+  claim succeeds
+    == (was is some(tried) and tried.outcome is none and moves_seen == tried.route.size)
+  claim if was is some(tried) and tried.turn().refusal(moves_seen) is some(why) {
+    fails calls.CallError(refusal) and identical(refusal, calls.invalid(why))
+  }
+
+  claim if succeeds and was is some(tried) {
+    saved(db, user, number) is some(now)
+      and now.route == tried.route
+      and now.outcome?.is_reached == false
+  }
+
   ended = access.attempt_of(db, user, user.id, number).given_up(moves_seen)
   db.attempts.put((user.id, number), Private(user.id, ended))
+}
+
+spec fn saved(db: State, user: User, number: Int) -> Attempt? {
+  stored = try db.attempts.row((user.id, number))
+  if stored.owner == user.id { access.opened(user, stored) } else { none }
 }
