@@ -2,6 +2,7 @@ import calls { Edit }
 import server/access_test { Customer }
 import server/scenarios { Reply, TestClient, anonymous }
 import server/two_worlds
+import ../share/moves { Move }
 import ../share/pretend_page { Jumps }
 import ./account { joined, signed_in }
 import ./exercises { Details, as_seen, library, publish }
@@ -52,26 +53,59 @@ test "a learner can't tell which route another took" with scenarios {
   })
 }
 
-// The two pages start alike and have the same target, but a different shortest route. Moving and
-// giving up are how a learner is meant to find that out.
+// The very next item differs, which a call that's accepted is meant to tell. So the scene makes its
+// own calls of these two routes.
 test "during an attempt, a learner can't tell what lies ahead or how far it is" with scenarios {
+  set_time_limit(5m)
+  two_worlds.run(play, worlds => practice_on_either_page(edit worlds, "l: Home"), except: [
+    "POST /_calls/practice/press",
+    "POST /_calls/practice/give_up",
+  ])
+}
+
+test "a move tells a learner no more than where it landed" with scenarios {
   set_time_limit(5m)
   two_worlds.run(
     play,
-    worlds => {
-      (tutor, ann) = (signed_in("admin"), joined("ann"))
-      id = publish(tutor, library)
-      _ = worlds.secretly_either(
-        owner: tutor,
-        outsiders: [ann, anonymous()],
-        () => rewrite(tutor, id, "l: Home\nl: Renew"),
-        () => rewrite(tutor, id, "l: Home\nl: News\nl: Map\nh: Loans\nl: Renew\nt: Bye"),
-      )
-      _ = walk(ann, id, [:next_item, :previous_item])
-      try_to_add_exercise(ann)
-    },
-    except: ["POST /_calls/practice/press", "POST /_calls/practice/give_up"],
+    worlds => practice_on_either_page(
+      edit worlds,
+      "l: Home\nh: Welcome\nl: Events\nh: Hours\nl: Contact",
+    ),
+    except: ["POST /_calls/practice/give_up"],
   )
+}
+
+// The two pages begin alike and have the same target, but a different shortest route.
+fn practice_on_either_page(edit worlds: two_worlds.Worlds, beginning: Str) {
+  (tutor, ann) = (signed_in("admin"), joined("ann"))
+  id = publish(tutor, library)
+  _ = worlds.secretly_either(
+    owner: tutor,
+    outsiders: [ann, anonymous()],
+    () => rewrite(tutor, id, "{beginning}\nl: Renew"),
+    () => rewrite(
+      tutor,
+      id,
+      "{beginning}\nl: News\nl: Map\nh: Loans\nl: Fines\nl: Renew\nf: Search",
+    ),
+  )
+  _ = walk(ann, id, [:next_item, :previous_item])
+  try_refused_calls(ann)
+  try_to_add_exercise(ann)
+}
+
+// two_worlds compares these refusals byte for byte.
+fn try_refused_calls(ann: TestClient) {
+  for outdated in [-1, 0, 1, 3] {
+    expect ann.send(Server.practice.give_up(1, outdated)) fails e and e.kind is :invalid
+    for move in Move.all {
+      expect ann.send(Server.practice.press(1, outdated, move)) fails e and e.kind is :invalid
+    }
+  }
+
+  for switched_off in [Move.next_field, :previous_field] {
+    expect ann.send(Server.practice.press(1, 2, switched_off)) fails e and e.kind is :invalid
+  }
 }
 
 fn rewrite(tutor: TestClient, id: Str, lines: Str) -> Reply {
