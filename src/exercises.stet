@@ -144,5 +144,12 @@ pub fn content_of(details: Details) -> Content {
 }
 
 fn sounds_like(a: Item, b: Item) -> Bool {
-  a.kind == b.kind and unicode.name_key(a.label) == unicode.name_key(b.label)
+  a.kind == b.kind and sound_of(a.label) == sound_of(b.label)
+}
+
+// A listener can't hear case, spacing, invisible characters or the mark that ends a sentence.
+fn sound_of(label: Str) -> Text {
+  visible = unicode.split_where(label, unicode.is_default_ignorable).join("")
+  spaced = unicode.words(visible).join(" ")
+  unicode.name_key(unicode.split_suffix_where(spaced, c => c is '.' | '?' | '!' | ':' | ' ').0)
 }

@@ -89,6 +89,22 @@ test "the target has to be one item of the page, which no other sounds like" {
     and e.message.contains("reads the same")
 }
 
+test "an item that differs from the target only in what can't be heard is refused" {
+  twin = each("Renew now.", "Renew now :", "Renew  now", "Renew\u{a0}now", "Re\u{ad}new\tnow")
+  details = Details {
+    ..library,
+    lines: "l: Renew now\nl: {twin}",
+    target: "link: {each("Renew now", twin)}",
+  }
+
+  expect content_of(details) fails e and e.message.contains("reads the same")
+}
+
+test "one that can be told from it by ear is accepted" {
+  lines = "l: Part 1.5\nl: {each("Part 15", "Part 1 5", "Part 1.5+")}"
+  expect content_of(Details { ..library, lines, target: "link: Part 1.5" }).page.target == 1
+}
+
 // ## Through the page
 
 test "a tutor reads an exercise, publishes it, copies it and deletes the copy"
