@@ -74,6 +74,27 @@ test "of starts and moves that are sent at once, only one of each counts" with s
   })
 }
 
+test "of a last move and a give-up that are sent at once, one ends the attempt" with scenarios {
+  play(() => {
+    ann = joined("ann")
+    _ = walk(ann, publish(signed_in("admin"), library), by_headings[..2])
+    pressing = each(0, 1)
+    accepted = simulate(only: [], () => tasks.map_index(2, index => {
+      reply = if index == pressing {
+        ann.post_call(Server.practice.press(1, 2, :next_link))
+      } else {
+        ann.post_call(Server.practice.give_up(1, 2))
+      }
+
+      reply.status() == 200
+    }))
+
+    expect accepted[0] != accepted[1]
+    expect first_attempt(ann).review?.is_reached == accepted[pressing]
+    expect first_attempt(ann).trail.size == if accepted[pressing] { 3 } else { 2 }
+  })
+}
+
 test "a move counts once, even if the server crashes or its disk fails" with scenarios {
   play(() => {
     ann = joined("ann")
