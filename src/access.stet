@@ -10,6 +10,8 @@ import ./state { database, AttemptKey, Exercise, State }
 fn is_tutor(user: User) -> Bool { user.role >= Role.tutor.rank() }
 
 pub fn check_tutor(user: User) {
+  claim succeeds == (user.role >= Role.tutor.rank())
+
   if not is_tutor(user) { fail calls.forbidden("That's only for tutors.") }
 }
 
@@ -59,6 +61,9 @@ pub fn published_exercises(db: State, _user: User) -> List<(Text, Exercise)> {
 
 // A learner can't tell a draft from an exercise that doesn't exist.
 pub fn exercise_to_practice(db: State, user: User, id: Str) -> Exercise {
+  claim succeeds
+    == (db.exercises.row(id) is some(row) and (row.is_published or user.role >= Role.tutor.rank()))
+
   if db.exercises.get(id) is some(saved) and (saved.is_published or is_tutor(user)) { return saved }
   fail calls.not_found("That exercise isn't available any more.")
 }
@@ -104,14 +109,26 @@ pub fn attempts_by(db: State, user: User, learner_id: Str) -> List<(Int, Attempt
 
 // How a learner's latest attempts ended. It reads no further back than it has to.
 pub fn latest_outcomes(db: State, user: User, learner_id: Str, limit: Int) -> List<Outcome> {
+  claim every outcome in result { is_outcome_of(db, user, learner_id, outcome) }
+
   var outcomes = List<Outcome>()
   for row in db.attempts.all().under(learner_id).reversed() {
+    invariant every found in outcomes { is_outcome_of(db, user, learner_id, found) }
+
     if outcomes.size == limit { break }
     stored = row.value()
     if opened(user, stored)?.outcome is some(outcome) { outcomes.push(outcome) }
   }
 
   outcomes
+}
+
+spec fn is_outcome_of(db: State, user: User, learner_id: Str, outcome: Outcome) -> Bool {
+  any key: AttemptKey {
+    key.0 == learner_id
+      and db.attempts.row(key) is some(stored)
+      and opened(user, stored)?.outcome == outcome
+  }
 }
 
 fn numbered(user: User, rows: [(AttemptKey, Private<Attempt>)]) -> List<(Int, Attempt)> {
