@@ -22,9 +22,10 @@ Practice:
 
 - The shortest route reaches the target, and no route is shorter.
 - The shortest route uses only the moves that the learner had.
-- Until they finish or give up, a learner isn't told the shortest route, its length, or any item but the target and those they landed on. They can still read their own earlier attempts.
+- Until they finish or give up, a learner isn't told the shortest route, its length, or any item but the target and those they landed on, not even by a refusal. They can still read their own earlier attempts.
 - A move sent from an outdated position is refused, and isn't counted.
 - Each press counts once. No move is taken back, and an attempt that has ended never changes.
+- An attempt ends as soon as it lands on the target. It's "reached" exactly then, and is compared with the true shortest length.
 - Editing, unpublishing or deleting an exercise doesn't change an attempt that has begun.
 - Nobody is said to have missed a jump that they didn't have, or any jump on a route that was as short as can be.
 

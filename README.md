@@ -18,17 +18,41 @@ It's written in Stet. The tests and `stet run --watch` need Node 22.15 or later,
 Sign in as that admin, and under Exercises write one or publish the five samples. Anyone can join as a learner, with a code that's mailed to them, unless share/joining.stet says otherwise. `stet run` prints the mail. Under People, tutors invite and disable learners. Admins also give out roles, and can demote or disable each other.
 
 ## What's proved
-- The route that's called shortest reaches the target, uses only the moves that were switched on, and is no longer than any other route of those moves (share/shortest.stet). Where each jump lands is only tested, against a plain model.
-- The function that makes a move accepts it exactly when the attempt is under way, the screen had seen every earlier move, the move is switched on, and there's room for it. The move ends the attempt exactly when it lands on the target (src/attempt.stet).
-- The view of an attempt has its review, with that shortest route, exactly when the attempt has ended. Its score has no shortest length before then.
-- The only function that queries can open a saved attempt with does so just for its learner and for tutors (src/access.stet).
-- Whatever mutation is called, only tutors write exercises, and only its author or an admin changes one. Only its learner changes an attempt, which keeps its page and its earlier moves, and never changes once it has ended (src/state.stet).
-- A move is only marked as missing a jump that was switched on, and that would have landed nearer the target. Adding those marks up into habits is only tested.
+The proofs are about calls that return. They trust Stet's store and its sign-in, and stop at the values that the server sends.
+
+**Moves and routes** (share/moves.stet, share/shortest.stet)
+- A move lands on the nearest item of its kind in its direction. If there's none, a jump goes on from the other end exactly when wrapping is on. A move that finds nothing stays put.
+- The route that's called shortest reaches the target, uses only the moves that were switched on, and is no longer than any other route of those moves.
+
+**Practice** (src/practice.stet, src/attempt_view.stet)
+- A press is accepted exactly when the caller's attempt is under way, the screen had seen every earlier move, the move is switched on, and there's room for it. It saves that move, and says truly whether it reached the target. Giving up is accepted exactly when the first two hold.
+- The trail has the item that each move landed on, and no other. The view has its review, with the page and that shortest route, exactly when the attempt has ended. Its score has no shortest length before then.
+
+**What's saved, whatever mutation is called** (src/state.stet)
+- Only tutors write exercises, and only its author or an admin changes one.
+- Only its learner changes an attempt. It keeps its page and its earlier moves, grows by one move at most, and never changes once it has ended. None is started while that learner has another under way at the same exercise.
+- An attempt is "reached" exactly when its route ends on the target, and no move is made after that. Its `fewest` is the shortest route's length, and its tallies are those of its own route.
+
+**Habits** (src/habits.stet, src/progress.stet)
+- A move is marked as taking or missing a shortcut exactly when it did, as NOTES.md defines that. Each shortcut counts once in an attempt, and isn't missed if it was ever taken.
+- No jump is missed if it was switched off, or on a route that was as short as can be.
+- A habit adds up the tallies of the attempts that were picked, all of which are that learner's and have ended. It's "neglected" exactly when more were missed than taken. That those are the latest 20, and that each report asks for the right learner, is only tested.
+
+**Secrets** (src/secrecy.stet, src/access.stet)
+- Whether a press or a give-up is refused, and in what words, doesn't depend on the page's items or its target.
+- An attempt that's under way looks the same on any two pages that have the same target item and jumps, and have sounded the same so far.
+- Another learner's attempts make no difference to the reply when someone reads their own attempt, presses or gives up.
+- The only function that queries can open a saved attempt with does so just for its learner and for tutors.
+
+## What's checked as it runs
+- The rules under "What's saved" are also checked at every change. So is one that isn't proved: only a tutor sets someone else's name.
+- The proofs don't cover attempts that another release saved. Before it serves, a release checks that those stop at their targets and have a true "reached" and `fewest`, and it won't start otherwise. So a change to where moves land has to allow for older attempts (`stet doc STORE-RULES.invariants`).
 
 ## What's only tested
-- That no other part of any reply gives away the page ahead, or another learner's route (src/access.tests).
+- That no other reply, such as a list of exercises or a record of habits, gives away the page ahead or another learner's route (src/access.tests). Those tests don't reach the call that sets a forgotten password. Nothing checks what a reply's timing gives away.
+- That the whole server agrees with a plain model, on generated pages, routes, edits and restarts (src/model.tests).
 - All that the screens show, say and send, including the route in words, the reports and where the focus goes.
-- Reading a page from text, and joining and signing in.
+- Reading a page from text, refusing a target that reads like another item, and joining and signing in.
 - Outdated windows, quick and simultaneous presses, lost replies, crashes, and the largest page.
 
 **It hasn't been tried with a real screen reader.** Its focus, its live region's text and its buttons' names were checked in Chromium.
