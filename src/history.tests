@@ -1,0 +1,40 @@
+// Each attempt has its own copy of its page, so a call that held many of them at once would outgrow
+// a request's memory. These tests scale that down, to 12 MB of pages and a limit of 2 MB.
+import tasks
+import server/backend
+import server/private_rows { Private }
+import server/saved_state
+import ../share/pretend_page { Item, Jumps, PretendPage, max_items, max_label_length }
+import ./attempt { Attempt }
+import ./practice
+import ./progress
+import ./state { Content, Exercise, State }
+
+const little_memory = tasks.Limits { memory: 2 << 20 }
+
+fn largest_exercise() -> Exercise {
+  item = Item { kind: :text, label: "𝄞".repeat(max_label_length) }
+  items = List.filled(max_items - 1, item) + [Item { ..item, kind: :heading }]
+  page = PretendPage { items, target: max_items, jumps: Jumps {} }
+  content = Content { title: "Largest", instructions: "", page }
+  Exercise { author_id: "tess", content, is_published: true }
+}
+
+// Ann has given up the largest exercise 100 times.
+fn long_history() -> State {
+  var db = State {}
+  db.exercises.insert("largest", largest_exercise())
+  content = largest_exercise().content
+  ended = Attempt { exercise_id: "largest", content, started: Moment.epoch() }.given_up(0)
+  for number in 1..=100 { db.attempts.insert(("ann", number), Private("ann", ended)) }
+  db
+}
+
+test "a learner with a long history can still choose an exercise and start it" {
+  (db, ann) = (long_history(), backend.fake_user("ann"))
+  expect tasks.isolated(limits: little_memory, () => progress.my_exercises(ann, db)).size == 1
+  expect tasks.isolated(limits: little_memory, () => {
+    var after = copy db, tx = saved_state.fake_tx("ann", Moment.epoch())
+    practice.start(ann, edit after, edit tx, "largest")
+  }) == 101
+}
