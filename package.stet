@@ -9,6 +9,9 @@ limits src/main.stet
   may edit ($DATA or data) including $MORE_DATA
   // So that the proofs of the store's rules cover every change.
   nobody may use saved_state.Tx.skip_proof
+  // These copy every row of a walk at once, and an exercise or an attempt has a whole page in it.
+  nobody may use store.Iter.to_list, store.Iter.to_map
+  only src/account, src/reset, src/routes may use store.Iter.values  // for the library's own tables
 
 // The sites that the page may load from or send to. It checks each address against this as it runs (stet doc NEEDS, Pages).
 limits site

@@ -38,3 +38,16 @@ test "a learner with a long history can still choose an exercise and start it" {
     practice.start(ann, edit after, edit tx, "largest")
   }) == 101
 }
+
+test "a record of progress doesn't hold its attempts' pages" {
+  (db, ann) = (long_history(), backend.fake_user("ann"))
+  record = tasks.isolated(limits: little_memory, () => progress.my_record(ann, db))
+  expect record.attempts.size == 100
+}
+
+test "a list of exercises doesn't hold their pages" {
+  var db = State {}
+  for number in 1..=100 { db.exercises.insert("{number}", largest_exercise()) }
+  ann = backend.fake_user("ann")
+  expect tasks.isolated(limits: little_memory, () => progress.my_exercises(ann, db)).size == 100
+}
