@@ -1,5 +1,8 @@
 // Who may see and do what. Queries and mutations get their rows from these functions, and don't
 // test the user themselves.
+//
+// Each row has a whole page in it, so a list keeps only what its caller's `describe` makes of a
+// row.
 import calls
 import server/backend { User }
 import server/private_rows { Private }
@@ -31,10 +34,14 @@ pub fn learner_name(db: State, user: User, id: Str) -> Text {
 
 // ## Exercises
 
-// Tutors read one another's exercises. Each comes with its id, oldest first.
-pub fn all_exercises(db: State, user: User) -> List<(Text, Exercise)> {
+// Tutors read one another's exercises. They're listed oldest first.
+pub fn all_exercises<T: Owned>(
+  db: State,
+  user: User,
+  describe: fn(Text, Exercise) -> T,
+) -> List<T> {
   check_tutor(user)
-  db.exercises.all().to_list()
+  db.exercises.all().map(row => row.read(saved => describe(row.key(), saved)))
 }
 
 pub fn exercise(db: State, user: User, id: Str) -> Exercise {
@@ -55,8 +62,19 @@ pub fn exercise_to_change(db: State, user: User, id: Str) -> Exercise {
   saved
 }
 
-pub fn published_exercises(db: State, _user: User) -> List<(Text, Exercise)> {
-  db.exercises.all().to_list().filter(((_, saved)) => saved.is_published)
+pub fn published_exercises<T: Owned>(
+  db: State,
+  _user: User,
+  describe: fn(Text, Exercise) -> T,
+) -> List<T> {
+  var described = List<T>()
+  for row in db.exercises.all() {
+    row.read(saved => {
+      if saved.is_published { described.push(describe(row.key(), saved)) }
+    })
+  }
+
+  described
 }
 
 // A learner can't tell a draft from an exercise that doesn't exist.
@@ -89,22 +107,31 @@ pub fn attempt_of(db: State, user: User, learner_id: Str, number: Int) -> Attemp
   fail calls.not_found("There's no such attempt.")
 }
 
-// A learner's attempts at one exercise, oldest first, each with its number.
-pub fn attempts_at(
+// The number of the user's own attempt that's under way at this exercise.
+pub fn number_under_way(db: State, user: User, exercise_id: Str) -> Int? {
+  db.attempts.all_with_key(it => it.under_way, (exercise_id, user.id)).keys().last()?.1
+}
+
+// A learner's attempts at one exercise, oldest first. `describe` is given each with its number.
+pub fn attempts_at<T: Owned>(
   db: State,
   user: User,
   learner_id: Str,
   exercise_id: Str,
-) -> List<(Int, Attempt)> {
-  numbered(
-    user,
-    db.attempts.all_with_key(it => it.by_exercise, (exercise_id, learner_id)).to_list(),
-  )
+  describe: fn(Int, Attempt) -> T,
+) -> List<T> {
+  keys = db.attempts.all_with_key(it => it.by_exercise, (exercise_id, learner_id)).keys()
+  describe_each(db, user, keys, describe)
 }
 
-// All of a learner's attempts, newest first, each with its number.
-pub fn attempts_by(db: State, user: User, learner_id: Str) -> List<(Int, Attempt)> {
-  numbered(user, db.attempts.all().under(learner_id).reversed().to_list())
+// The same for all of a learner's attempts, newest first.
+pub fn attempts_by<T: Owned>(
+  db: State,
+  user: User,
+  learner_id: Str,
+  describe: fn(Int, Attempt) -> T,
+) -> List<T> {
+  describe_each(db, user, db.attempts.all().under(learner_id).reversed().keys(), describe)
 }
 
 // How a learner's latest attempts ended. It reads no further back than it has to.
@@ -131,12 +158,13 @@ spec fn is_outcome_of(db: State, user: User, learner_id: Str, outcome: Outcome) 
   }
 }
 
-fn numbered(user: User, rows: [(AttemptKey, Private<Attempt>)]) -> List<(Int, Attempt)> {
-  claim every row in rows {
-    if opened(user, row.1) is some(found) {
-      any kept in result { identical(kept.1, found) }
-    }
-  }
-
-  rows.filter_map(((key, stored)) => some((key.1, copy (try opened(user, stored)))))
+fn describe_each<T: Owned>(
+  db: State,
+  user: User,
+  keys: [AttemptKey],
+  describe: fn(Int, Attempt) -> T,
+) -> List<T> {
+  keys.filter_map(key => {
+    try db.attempts.read(key, stored => some(describe(key.1, try opened(user, stored))))
+  })
 }

@@ -36,7 +36,7 @@ pub data Details {
 }
 
 export query list(user: User, db: State) -> List<ExerciseRow> {
-  access.all_exercises(db, user).map(((id, exercise)) => ExerciseRow {
+  access.all_exercises(db, user, (id, exercise) => ExerciseRow {
     id,
     title: exercise.content.title,
     author: account.name_of(db, exercise.author_id),
@@ -68,9 +68,9 @@ export mutation add(user: User, edit db: State, edit tx: Tx, details: Details) -
 
 // Publishes each sample whose title isn't there yet.
 export mutation add_samples(user: User, edit db: State, edit tx: Tx) {
-  existing = access.all_exercises(db, user)
+  titles = access.all_exercises(db, user, (_, saved) => copy saved.content.title)
   for sample in samples.all {
-    if existing.any(((_, saved)) => saved.content.title == sample.title) { continue }
+    if titles.has(sample.title) { continue }
     exercise = Exercise { author_id: user.id, content: content_of(sample), is_published: true }
     db.exercises.insert(tx.new_id(), exercise)
   }

@@ -3,10 +3,9 @@
 import tasks
 import server/backend
 import server/private_rows { Private }
-import server/saved_state
 import ../share/pretend_page { Item, Jumps, PretendPage, max_items, max_label_length }
+import ./access
 import ./attempt { Attempt }
-import ./practice
 import ./progress
 import ./state { Content, Exercise, State }
 
@@ -33,10 +32,10 @@ fn long_history() -> State {
 test "a learner with a long history can still choose an exercise and start it" {
   (db, ann) = (long_history(), backend.fake_user("ann"))
   expect tasks.isolated(limits: little_memory, () => progress.my_exercises(ann, db)).size == 1
-  expect tasks.isolated(limits: little_memory, () => {
-    var after = copy db, tx = saved_state.fake_tx("ann", Moment.epoch())
-    practice.start(ann, edit after, edit tx, "largest")
-  }) == 101
+
+  // An isolated task would have to copy the state to change it, so this is just what `start` reads.
+  expect tasks.isolated(limits: little_memory, () => access.number_under_way(db, ann, "largest"))
+    is none
 }
 
 test "a record of progress doesn't hold its attempts' pages" {

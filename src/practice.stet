@@ -15,10 +15,7 @@ export query my_attempt(user: User, db: State, number: Int) -> ShownAttempt {
 
 // Returns the number of a new attempt, or of the one that's already under way.
 export mutation start(user: User, edit db: State, edit tx: Tx, exercise_id: Text) -> Int {
-  earlier = access.attempts_at(db, user, user.id, exercise_id)
-  if earlier.last_where(((_, tried)) => tried.outcome is none) is some((number, _)) {
-    return number
-  }
+  if access.number_under_way(db, user, exercise_id) is some(number) { return number }
 
   content = access.exercise_to_practice(db, user, exercise_id).content
   number = db.attempts.count_under(user.id) + 1

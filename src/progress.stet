@@ -30,8 +30,8 @@ pub data Record { habits: List<Habit>, attempts: List<AttemptRow> }
 export query my_record(user: User, db: State) -> Record { record_of(db, user, user.id) }
 
 export query my_exercises(user: User, db: State) -> List<Offer> {
-  access.published_exercises(db, user).map(((id, exercise)) => {
-    scores = access.attempts_at(db, user, user.id, id).map(((_, tried)) => score_of(tried))
+  access.published_exercises(db, user, (id, exercise) => {
+    scores = access.attempts_at(db, user, user.id, id, (_, tried) => score_of(tried))
     Offer {
       id,
       title: exercise.content.title,
@@ -43,7 +43,7 @@ export query my_exercises(user: User, db: State) -> List<Offer> {
 }
 
 pub fn record_of(db: State, user: User, learner_id: Str) -> Record {
-  attempts = access.attempts_by(db, user, learner_id).map(((number, tried)) => {
+  attempts = access.attempts_by(db, user, learner_id, (number, tried) => {
     AttemptRow {
       number,
       title: tried.content.title,

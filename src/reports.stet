@@ -54,14 +54,17 @@ export query results(user: User, exercise_id: Text) -> List<ResultRow> {
 }
 
 fn result_of(db: State, user: User, learner_id: Str, exercise_id: Str) -> ResultRow? {
-  tries = access.attempts_at(db, user, learner_id, exercise_id)
+  tries = access.attempts_at(db, user, learner_id, exercise_id, (number, tried) => {
+    (number, progress.score_of(tried))
+  })
+
   (first_number, first) = try tries.first()
   ResultRow {
     learner_id,
     name: account.name_of(db, learner_id),
     tries: tries.size,
     first_number,
-    first: progress.score_of(first),
-    best: progress.best_of(tries.map(((_, tried)) => progress.score_of(tried))),
+    first,
+    best: progress.best_of(tries.map(((_, score)) => score)),
   }
 }

@@ -26,12 +26,21 @@ pub data Exercise { author_id: Text, content: Content, is_published: Bool = fals
 // A learner's id, and which of their attempts it is, from 1.
 pub type AttemptKey = (Text, Int)
 
-// The key is an exercise's id and a learner's.
-pub data AttemptIndexes { by_exercise: store.Index<(Text, Text)> }
+// Each key is an exercise's id and a learner's.
+pub data AttemptIndexes {
+  by_exercise: store.Index<(Text, Text)>,
+  under_way: store.Index<(Text, Text)>,
+}
 
 pub AttemptIndexes is store.Indexes<AttemptKey, Private<Attempt>> {
   fn add_keys(edit self, _key: AttemptKey, stored: Private<Attempt>) {
-    @by_exercise.add((stored.read_for_index(@by_exercise).exercise_id, stored.owner))
+    // The rule that a learner has one attempt under way rests on this.
+    spec saved = stored.read_for_index(old @under_way)
+    claim if saved.outcome is none { @under_way.has((saved.exercise_id, stored.owner)) }
+
+    tried = stored.read_for_index(@by_exercise)
+    @by_exercise.add((tried.exercise_id, stored.owner))
+    if tried.outcome is none { @under_way.add((tried.exercise_id, stored.owner)) }
   }
 }
 
@@ -106,10 +115,7 @@ pub State is saved_state.Stored {
     one_at_a_time = attempts.all_changes(before.attempts, (_, old_row, new_row) => {
       if old_row is not none { return true }
       started = new_row?.read(reader) else return false
-      earlier =
-        before.attempts.all_with_key(it => it.by_exercise, (started.exercise_id, tx.user_id))
-      not earlier.to_list()
-        .any(((_, stored)) => stored.read(reader) is some(it) and it.outcome is none)
+      before.attempts.count_by(it => it.under_way, (started.exercise_id, tx.user_id)) == 0
     })
 
     kept_one_at_a_time =
