@@ -1,7 +1,7 @@
 // Scenes that call the server directly, as anyone could.
 import calls { Edit }
 import tasks
-import server/scenarios { TestClient, kill }
+import server/scenarios { TestClient, kill, wait }
 import ../share/pretend_page { Jumps }
 import ./account { joined, signed_in }
 import ./exercises { Details, as_seen, library, publish }
@@ -105,5 +105,26 @@ test "a move counts once, even if the server crashes or its disk fails" with sce
     kill()
     scenarios.start([])
     expect first_attempt(ann).trail.map(heard => heard.move) == by_headings
+  })
+}
+
+test "a learner can start 500 attempts in a day, and no more" with scenarios {
+  set_time_limit(5m)
+  play(() => {
+    (tutor, ann) = (signed_in("admin"), joined("ann"))
+    one_link = Details { ..library, lines: "link: Renew" }
+    (id, other_id) = (publish(tutor, one_link), publish(tutor, one_link))
+    _ = walk(ann, other_id, [])
+    for _ in 0..499 { _ = walk(ann, id, [:next_link]) }
+    expect ann.send(Server.practice.start(id)) fails e
+      and e.kind is :invalid
+      and e.message.contains("500 attempts")
+
+    // She can still finish what she began, and nobody else is held up.
+    expect walk(ann, other_id, [:next_link]) == 1
+    expect walk(joined("bo"), id, []) == 1
+
+    wait(24h)
+    expect walk(ann, id, []) == 501
   })
 }
