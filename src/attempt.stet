@@ -8,6 +8,9 @@ import ./state { Content }
 
 pub const max_moves = 1_000
 
+// Each attempt saves a copy of its page for good, so this keeps one account from filling the server.
+pub const max_daily_attempts = 500
+
 // This is worked out once, as the attempt ends, so that a report needn't search any pages.
 pub data Outcome { is_reached: Bool, fewest: Int, tallies: List<Tally> }
 

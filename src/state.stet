@@ -5,7 +5,7 @@ import server/private_rows { Private }
 import server/saved_state
 import server/store
 import ../share/pretend_page { PretendPage }
-import ./attempt { Attempt }
+import ./attempt { Attempt, max_daily_attempts }
 import ./habits
 import ./roles { Role }
 
@@ -122,6 +122,20 @@ pub State is saved_state.Stored {
       tx.keeps_rule("a learner has one attempt under way at each exercise", one_at_a_time)
     proved require kept_one_at_a_time
 
+    // Attempts are numbered in order, so it's enough to look at the one that's a day's limit back.
+    is_paced = attempts.all_changes(before.attempts, (key, old_row, new_row) => {
+      if old_row is not none { return true }
+      key.1 == before.attempts.count_under(tx.user_id) + 1
+        and new_row?.read(reader)?.started == some(tx.now)
+        and match before.attempts.get((tx.user_id, key.1 - max_daily_attempts))?.read(reader) {
+          some(earlier) => earlier.started + 24h <= tx.now
+          none => true
+        }
+    })
+
+    kept_is_paced = tx.keeps_rule("nobody starts more than a day's attempts in 24 hours", is_paced)
+    proved require kept_is_paced
+
     // This isn't an invariant, so that old tallies can stay if the idea of a shortcut changes.
     is_tallied = attempts.all_changes(before.attempts, (_, _, new_row) => {
       later = new_row?.read(reader) else return false
@@ -175,6 +189,7 @@ fn goes_on_from(earlier: Attempt, later: Attempt) -> Bool {
   earlier.outcome is none
     and later.exercise_id == earlier.exercise_id
     and later.content == earlier.content
+    and later.started == earlier.started
     and earlier.route.size <= later.route.size <= earlier.route.size + 1
     and later.route[..earlier.route.size] == earlier.route
 }

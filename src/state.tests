@@ -65,7 +65,7 @@ test "only its learner changes an attempt, and nobody removes one" {
   expect not is_allowed(
     "bo",
     :learner,
-    db => db.attempts.put(("ann", 3), Private("bo", attempt_with([]))),
+    db => db.attempts.put(each(("ann", 3), ("cy", 1)), Private("bo", attempt_with([]))),
   )
   expect not is_allowed("ann", :learner, db => db.attempts.remove(("ann", 2)))
 }
@@ -80,6 +80,35 @@ fn bo_may_start(started: Attempt) -> Bool {
 
 test "a learner has one attempt under way at each exercise" {
   expect not ann_may_save(3, attempt_with([]))
+}
+
+test "nobody starts more than a day's attempts in 24 hours" {
+  (count, age) = (each(499, 500), each(0s, 24h - 1ms, 24h))
+  var before = State {}
+  before.exercises.insert("library", exercise_by("tess"))
+  earlier = Private("bo", ended([], false))
+  for number in 1..=count { before.attempts.insert(("bo", number), earlier) }
+
+  now = Moment.epoch() + age
+  var after = copy before, tx = saved_state.fake_tx("bo", now)
+  after.attempts.insert(("bo", count + 1), Private("bo", Attempt {
+    ..attempt_with([]),
+    started: now,
+  }))
+
+  saved_state.run_rules(before, after, edit tx)
+  expect (tx.broken_rule is none) == (count < 500 or age == 24h)
+}
+
+test "an attempt can't get past that by its number or its time" {
+  expect not is_allowed(
+    "bo",
+    :learner,
+    db => db.attempts.put(("bo", 2), Private("bo", attempt_with([]))),
+  )
+  started = Moment.epoch() - 24h
+  expect not bo_may_start(Attempt { ..attempt_with([]), started })
+  expect not ann_may_save(2, Attempt { ..attempt_with([:next_item]), started })
 }
 
 test "an attempt starts at the top of a published exercise" {
