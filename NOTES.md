@@ -37,6 +37,7 @@ Practice:
 - A learner has at most one attempt under way at each exercise. Starting again continues it.
 - The target can't read the same as another item, since a learner couldn't tell which was meant. Case, spacing, invisible characters and a closing `.`, `?`, `!` or `:` don't make them differ. This is checked when a page is written or edited.
 - A page has at most 150 items of 200 characters each, and an attempt at most 1,000 moves.
+- Nobody can start more than 500 attempts in 24 hours. They can still continue one that's under way.
 - A shortcut counts once in an attempt, however long the learner walked beside it. It isn't missed if they took it in the end, or made another move that was just as good. If two jumps would have done, only the one that the app suggests is missed.
 - Tutors can practice too, even on drafts. They're left out of the lists of learners, as are disabled accounts.
 - Quick presses all count, in order. If one is refused or reaches the target, those waiting behind it are dropped.

@@ -5,7 +5,7 @@ import server/backend { Tx, User }
 import server/private_rows { Private }
 import ../share/moves { Move }
 import ./access
-import ./attempt { Attempt }
+import ./attempt { Attempt, max_daily_attempts }
 import ./attempt_view { ShownAttempt }
 import ./state { State }
 
@@ -19,6 +19,12 @@ export mutation start(user: User, edit db: State, edit tx: Tx, exercise_id: Text
 
   content = access.exercise_to_practice(db, user, exercise_id).content
   number = db.attempts.count_under(user.id) + 1
+  if is_from_past_day(db, user, number - max_daily_attempts, tx.now) {
+    fail calls.invalid(
+      "You've started {max_daily_attempts} attempts in one day. Try again tomorrow."
+    )
+  }
+
   db.attempts.insert((user.id, number), Private(user.id, Attempt {
     exercise_id,
     content,
@@ -26,6 +32,11 @@ export mutation start(user: User, edit db: State, edit tx: Tx, exercise_id: Text
   }))
 
   number
+}
+
+fn is_from_past_day(db: State, user: User, number: Int, now: Moment) -> Bool {
+  stored = db.attempts.get((user.id, number)) else return false
+  access.opened(user, stored) is some(tried) and now < tried.started + 24h
 }
 
 // Returns whether the move reached the target.
