@@ -86,3 +86,14 @@ test "a miss is forgotten after 20 more attempts have ended" with scenarios {
     expect ann.send(Server.progress.my_record()).habits.sum(habit => habit.missed) == 0
   })
 }
+
+test "an attempt that's finished late counts, however long ago it began" with scenarios {
+  play(() => {
+    (tutor, ann) = (signed_in("admin"), joined("ann"))
+    (hard_id, easy_id) = (publish(tutor, library), publish(tutor, library))
+    _ = walk(ann, hard_id, [])
+    for _ in 0..20 { _ = walk(ann, easy_id, by_headings) }
+    expect walk(ann, hard_id, by_links) == 1
+    expect ann.send(Server.progress.my_record()).habits.sum(habit => habit.missed) == 1
+  })
+}
