@@ -97,3 +97,47 @@ test "an attempt that's finished late counts, however long ago it began" with sc
     expect ann.send(Server.progress.my_record()).habits.sum(habit => habit.missed) == 1
   })
 }
+
+type Lesson = bank | clinic | depot
+type Times = Int where 1 <= it <= 20
+type Visit = leave_open(Lesson) | finish(Lesson, Way, Times)
+type Visits = List<Visit> where it.size <= 6
+
+// What each way through the library does with its shortcuts.
+table Way  | taken: Int | missed: Int {
+  headings | 2          | 0
+  links    | 2          | 1
+  items    | 0          | 3
+}
+
+test "habits come from the last 20 attempts to end, in whatever order they began" (visits: Visits)
+    with scenarios {
+  set_time_limit(5m)
+  play(() => {
+    (tutor, ann) = (signed_in("admin"), joined("ann"))
+    ids = Lesson.all.map(_ => publish(tutor, library))
+    for id in ids { _ = walk(ann, id, []) }
+
+    twenty: List<Visit> = [:finish(:bank, :headings, 20)]
+    coming_back = Lesson.all.reversed().map(lesson => Visit.finish(lesson, :items, 1))
+    var latest = List<Way>()
+    for visit in twenty + visits + coming_back {
+      match visit {
+        :leave_open(lesson) => _ = walk(ann, ids[Int(lesson)], [])
+        :finish(lesson, way, times) => for _ in 0..times {
+          _ = walk(
+            ann,
+            ids[Int(lesson)],
+            [by_headings, by_links, List.filled(9, Move.next_item)][Int(way)],
+          )
+          latest.insert(0, way)
+        }
+      }
+
+      latest.truncate(20)
+      found = ann.send(Server.progress.my_record()).habits
+      expect found.sum(it => it.taken) == latest.sum(way => way.taken)
+      expect found.sum(it => it.missed) == latest.sum(way => way.missed)
+    }
+  })
+}
