@@ -5,7 +5,7 @@ The brief is silent on these, so each is a decision that the owner may want to c
 
 - **Whose learners are they?** One site is one school. Every learner gets every published exercise, and every tutor sees every learner's routes. There are no classes.
 - **Which moves did a learner "have"?** Next item and Previous item always, and whichever of the heading, link and field jumps the tutor had switched on when the attempt began.
-- **What is a neglected jump?** A jump is a *shortcut* where it starts a shortest route to the target, and neither Next item nor Previous item does. A learner neglects a jump if they missed more of its shortcuts than they took, over their last 20 ended attempts.
+- **What is a neglected jump?** A jump is a *shortcut* where it starts a shortest route to the target, and neither Next item nor Previous item does. A learner neglects a jump if they missed more of its shortcuts than they took, over the last 20 of their attempts to end.
 - **Is a miss fair on a page that the learner has never met?** Shortcuts are judged with the whole page known, so sensible exploring can count as a miss. The figures are for a tutor to read, and aren't a grade.
 - **May a learner try again after seeing the answer?** Yes. Those tries count towards their habits too, so the tutor is shown each learner's first try beside their best.
 
@@ -39,6 +39,7 @@ Practice:
 - A page has at most 150 items of 200 characters each, and an attempt at most 1,000 moves.
 - Nobody can start more than 500 attempts in 24 hours. They can still continue one that's under way.
 - A shortcut counts once in an attempt, however long the learner walked beside it. It isn't missed if they took it in the end, or made another move that was just as good. If two jumps would have done, only the one that the app suggests is missed.
+- An attempt that was saved without the time of its end counts as having ended when it began.
 - Tutors can practice too, even on drafts. They're left out of the lists of learners, as are disabled accounts.
 - Quick presses all count, in order. If one is refused or reaches the target, those waiting behind it are dropped.
 - A learner's best try is the one with the fewest extra moves, even if the page has been edited since.

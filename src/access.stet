@@ -134,20 +134,26 @@ pub fn attempts_by<T: Owned>(
   describe_each(db, user, db.attempts.all().under(learner_id).reversed().keys(), describe)
 }
 
-// How a learner's latest attempts ended. It reads no further back than it has to.
+// The outcomes of a learner's last attempts to end.
 pub fn latest_outcomes(db: State, user: User, learner_id: Str, limit: Int) -> List<Outcome> {
   claim every outcome in result { is_outcome_of(db, user, learner_id, outcome) }
 
   var outcomes = List<Outcome>()
-  for row in db.attempts.all().under(learner_id).reversed() {
+  for key in last_to_end(db, learner_id, limit) {
     invariant every found in outcomes { is_outcome_of(db, user, learner_id, found) }
 
-    if outcomes.size == limit { break }
-    stored = row.value()
-    if opened(user, stored)?.outcome is some(outcome) { outcomes.push(outcome) }
+    if db.attempts.read(key, stored => copy opened(user, stored)?.outcome) is some(some(outcome)) {
+      outcomes.push(outcome)
+    }
   }
 
   outcomes
+}
+
+fn last_to_end(db: State, learner_id: Str, limit: Int) -> List<AttemptKey> {
+  claim every key in result { key.0 == learner_id }
+
+  db.attempts.all_by(it => it.by_ending).under(learner_id).reversed().limit(limit).keys()
 }
 
 spec fn is_outcome_of(db: State, user: User, learner_id: Str, outcome: Outcome) -> Bool {

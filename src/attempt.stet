@@ -8,11 +8,17 @@ import ./state { Content }
 
 pub const max_moves = 1_000
 
-// Each attempt saves a copy of its page for good, so this keeps one account from filling the server.
+// Each attempt saves a copy of its page for good, so this keeps one account from filling the
+// server.
 pub const max_daily_attempts = 500
 
 // This is worked out once, as the attempt ends, so that a report needn't search any pages.
-pub data Outcome { is_reached: Bool, fewest: Int, tallies: List<Tally> }
+pub data Outcome {
+  is_reached: Bool,
+  fewest: Int,
+  tallies: List<Tally>,
+  ended: Moment? = none,  // The first release didn't save this.
+}
 
 // It has its own copy of the exercise, so that no later edit moves the page under the learner, or
 // judges them by jumps that they never had. There's no `outcome` while it's under way.
@@ -26,7 +32,7 @@ pub data Attempt {
 
 // `moves_seen` is how many moves the learner's screen showed. That tells an outdated position even
 // if later moves have led back to the same item, and it gives away nothing about the page.
-pub fn Attempt.after_move(self, moves_seen: Int, move: Move) -> Attempt {
+pub fn Attempt.after_move(self, moves_seen: Int, move: Move, now: Moment) -> Attempt {
   spec page = @content.page
   claim succeeds == @accepts(moves_seen, move)
   claim if succeeds {
@@ -42,7 +48,7 @@ pub fn Attempt.after_move(self, moves_seen: Int, move: Move) -> Attempt {
   if @turn().refusal_of_move(moves_seen, move) is some(why) { fail calls.invalid(why) }
   route = @route + [move]
   has_arrived = end_of(@content.page, route) == @content.page.target
-  outcome = if has_arrived { some(outcome_of(@content.page, route, true)) } else { none }
+  outcome = if has_arrived { some(outcome_of(@content.page, route, true, now)) } else { none }
   Attempt { ..self, route, outcome }
 }
 
@@ -53,7 +59,7 @@ pub spec fn Attempt.accepts(self, moves_seen: Int, move: Move) -> Bool {
     and @route.size < max_moves
 }
 
-pub fn Attempt.given_up(self, moves_seen: Int) -> Attempt {
+pub fn Attempt.given_up(self, moves_seen: Int, now: Moment) -> Attempt {
   claim succeeds == (@outcome is none and moves_seen == @route.size)
   claim if succeeds {
     result.route == @route and result.outcome?.is_reached == false
@@ -62,7 +68,7 @@ pub fn Attempt.given_up(self, moves_seen: Int) -> Attempt {
   claim if succeeds and @has_true_outcome() { result.has_true_outcome() }
 
   if @turn().refusal(moves_seen) is some(why) { fail calls.invalid(why) }
-  Attempt { ..self, outcome: outcome_of(@content.page, @route, false) }
+  Attempt { ..self, outcome: outcome_of(@content.page, @route, false, now) }
 }
 
 // A refusal is worded from this alone, so that it can't give the page away.
@@ -85,8 +91,13 @@ pub fn Turn.refusal_of_move(self, moves_seen: Int, move: Move) -> Text? {
   "This attempt has no room for more moves. Give up to see the shortest route."
 }
 
-fn outcome_of(page: PretendPage, route: [Move], is_reached: Bool) -> Outcome {
-  Outcome { is_reached, fewest: shortest.route(page).size, tallies: habits.of_route(page, route) }
+fn outcome_of(page: PretendPage, route: [Move], is_reached: Bool, now: Moment) -> Outcome {
+  Outcome {
+    is_reached,
+    fewest: shortest.route(page).size,
+    tallies: habits.of_route(page, route),
+    ended: now,
+  }
 }
 
 // It's "reached" exactly when the route ends on the target, and `fewest` is the shortest length.

@@ -5,7 +5,7 @@ import server/backend
 import server/private_rows { Private }
 import ../share/pretend_page { Item, Jumps, PretendPage, max_items, max_label_length }
 import ./access
-import ./attempt { Attempt }
+import ./attempt { Attempt, Outcome }
 import ./progress
 import ./state { Content, Exercise, State }
 
@@ -24,7 +24,8 @@ fn long_history() -> State {
   var db = State {}
   db.exercises.insert("largest", largest_exercise())
   content = largest_exercise().content
-  ended = Attempt { exercise_id: "largest", content, started: Moment.epoch() }.given_up(0)
+  ended =
+    Attempt { exercise_id: "largest", content, started: Moment.epoch() }.given_up(0, Moment.epoch())
   for number in 1..=100 { db.attempts.insert(("ann", number), Private("ann", ended)) }
   db
 }
@@ -49,4 +50,14 @@ test "a list of exercises doesn't hold their pages" {
   for number in 1..=100 { db.exercises.insert("{number}", largest_exercise()) }
   ann = backend.fake_user("ann")
   expect tasks.isolated(limits: little_memory, () => progress.my_exercises(ann, db)).size == 100
+}
+
+test "an attempt that was saved without the time of its end counts from when it began" {
+  var db = long_history()
+  content = largest_exercise().content
+  began = Attempt { exercise_id: "largest", content, started: Moment.epoch() + 1h }
+  ended = began.after_move(0, :next_heading, began.started)
+  outcome = ended.outcome.map(it => Outcome { ..it, ended: none })
+  db.attempts.put(("ann", 1), Private("ann", Attempt { ..ended, outcome }))
+  expect progress.my_record(backend.fake_user("ann"), db).habits.sum(it => it.taken) == 1
 }

@@ -1,7 +1,7 @@
 // What a learner does. Each numbers their own attempts from 1, so no call here can even name
 // someone else's.
 import calls
-import server/backend { Tx, User }
+import server/backend { Now, Tx, User }
 import server/private_rows { Private }
 import ../share/moves { Move }
 import ./access
@@ -43,6 +43,7 @@ fn is_from_past_day(db: State, user: User, number: Int, now: Moment) -> Bool {
 export mutation press(
   user: User,
   edit db: State,
+  now: Now,
   number: Int,
   moves_seen: Int,
   move: Move,
@@ -54,17 +55,18 @@ export mutation press(
   }
 
   claim if succeeds and was is some(tried) {
-    saved(db, user, number) is some(now)
-      and now.route == tried.route + [move]
-      and result == (moves.position_after(now.content.page, now.route) == now.content.page.target)
+    saved(db, user, number) is some(later)
+      and later.route == tried.route + [move]
+      and result
+        == (moves.position_after(later.content.page, later.route) == later.content.page.target)
   }
 
-  moved = access.attempt_of(db, user, user.id, number).after_move(moves_seen, move)
+  moved = access.attempt_of(db, user, user.id, number).after_move(moves_seen, move, now)
   db.attempts.put((user.id, number), Private(user.id, moved))
   moved.outcome is not none
 }
 
-export mutation give_up(user: User, edit db: State, number: Int, moves_seen: Int) {
+export mutation give_up(user: User, edit db: State, now: Now, number: Int, moves_seen: Int) {
   spec was = saved(old db, user, number)
   claim succeeds
     == (was is some(tried) and tried.outcome is none and moves_seen == tried.route.size)
@@ -73,12 +75,12 @@ export mutation give_up(user: User, edit db: State, number: Int, moves_seen: Int
   }
 
   claim if succeeds and was is some(tried) {
-    saved(db, user, number) is some(now)
-      and now.route == tried.route
-      and now.outcome?.is_reached == false
+    saved(db, user, number) is some(later)
+      and later.route == tried.route
+      and later.outcome?.is_reached == false
   }
 
-  ended = access.attempt_of(db, user, user.id, number).given_up(moves_seen)
+  ended = access.attempt_of(db, user, user.id, number).given_up(moves_seen, now)
   db.attempts.put((user.id, number), Private(user.id, ended))
 }
 

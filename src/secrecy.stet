@@ -2,7 +2,7 @@
 // changes a secret, and makes the call again.
 import calls { CallError }
 import error
-import server/backend { User }
+import server/backend { Now, User }
 import server/private_rows { Private }
 import ../share/moves { Move }
 import ../share/pretend_page { PretendPage }
@@ -21,16 +21,16 @@ type Reply =
   | refused(CallError)
   | failed(error.Error)
 
-fn reply_to(db: State, user: User, number: Int, call: Call) -> Reply {
+fn reply_to(db: State, user: User, now: Now, number: Int, call: Call) -> Reply {
   var after = copy db
   {
     match call {
       :my_attempt => :shown(practice.my_attempt(user, after, number))
       // allow(lost-edit): each call is a dry run.
       :press(moves_seen, move) =>
-        :pressed(practice.press(user, edit after, number, moves_seen, move))
+        :pressed(practice.press(user, edit after, now, number, moves_seen, move))
       :give_up(moves_seen) => {
-        practice.give_up(user, edit after, number, moves_seen)
+        practice.give_up(user, edit after, now, number, moves_seen)
         :gave_up
       }
     }
@@ -46,6 +46,7 @@ fn reply_to(db: State, user: User, number: Int, call: Call) -> Reply {
 pub fn refusals_hide_the_page(
   edit db: State,
   user: User,
+  now: Now,
   number: Int,
   call: Call,
   tried: Attempt,
@@ -54,9 +55,9 @@ pub fn refusals_hide_the_page(
   claim result
 
   db.attempts.put((user.id, number), Private(user.id, tried))
-  first = reply_to(db, user, number, call)
+  first = reply_to(db, user, now, number, call)
   db.attempts.put((user.id, number), Private(user.id, on_page(tried, other_page)))
-  second = reply_to(db, user, number, call)
+  second = reply_to(db, user, now, number, call)
   proof_only(if first is :refused(_) | :failed(_) { identical(first, second) })
 }
 
@@ -64,6 +65,7 @@ pub fn refusals_hide_the_page(
 pub fn view_hides_what_lies_ahead(
   edit db: State,
   user: User,
+  now: Now,
   number: Int,
   tried: Attempt,
   other_page: PretendPage,
@@ -73,9 +75,9 @@ pub fn view_hides_what_lies_ahead(
   if tried.outcome is not none { return proof_only(true) }
   other = on_page(tried, other_page)
   db.attempts.put((user.id, number), Private(user.id, tried))
-  first = reply_to(db, user, number, :my_attempt)
+  first = reply_to(db, user, now, number, :my_attempt)
   db.attempts.put((user.id, number), Private(user.id, copy other))
-  second = reply_to(db, user, number, :my_attempt)
+  second = reply_to(db, user, now, number, :my_attempt)
   proof_only(
     if have_sounded_alike(tried.content.page, other.content.page, tried.route) { first == second }
   )
@@ -97,6 +99,7 @@ spec fn have_sounded_alike(one: PretendPage, other: PretendPage, route: [Move]) 
 pub fn replies_hide_other_learners(
   edit db: State,
   user: User,
+  now: Now,
   number: Int,
   call: Call,
   key: AttemptKey,
@@ -105,8 +108,8 @@ pub fn replies_hide_other_learners(
   claim result
 
   if key.0 == user.id { return proof_only(true) }
-  first = reply_to(db, user, number, call)
+  first = reply_to(db, user, now, number, call)
   db.attempts.put(key, Private(key.0, theirs))
-  second = reply_to(db, user, number, call)
+  second = reply_to(db, user, now, number, call)
   proof_only(identical(first, second))
 }

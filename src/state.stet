@@ -26,21 +26,24 @@ pub data Exercise { author_id: Text, content: Content, is_published: Bool = fals
 // A learner's id, and which of their attempts it is, from 1.
 pub type AttemptKey = (Text, Int)
 
-// Each key is an exercise's id and a learner's.
 pub data AttemptIndexes {
-  by_exercise: store.Index<(Text, Text)>,
-  under_way: store.Index<(Text, Text)>,
+  by_exercise: store.Index<(Text, Text)>,  // an exercise's id and a learner's
+  under_way: store.Index<(Text, Text)>,    // the same, until it ends
+  by_ending: store.Index<(Text, Moment)>,  // a learner's id, and when it ended
 }
 
 pub AttemptIndexes is store.Indexes<AttemptKey, Private<Attempt>> {
-  fn add_keys(edit self, _key: AttemptKey, stored: Private<Attempt>) {
+  fn add_keys(edit self, key: AttemptKey, stored: Private<Attempt>) {
     // The rule that a learner has one attempt under way rests on this.
     spec saved = stored.read_for_index(old @under_way)
     claim if saved.outcome is none { @under_way.has((saved.exercise_id, stored.owner)) }
 
     tried = stored.read_for_index(@by_exercise)
     @by_exercise.add((tried.exercise_id, stored.owner))
-    if tried.outcome is none { @under_way.add((tried.exercise_id, stored.owner)) }
+    match tried.outcome {
+      none => @under_way.add((tried.exercise_id, stored.owner))
+      some(outcome) => @by_ending.add((key.0, outcome.ended else tried.started))
+    }
   }
 }
 
@@ -105,7 +108,7 @@ pub State is saved_state.Stored {
     in_order = attempts.all_changes(before.attempts, (_, old_row, new_row) => {
       later = new_row?.read(reader) else return false
       if old_row is none { return is_fresh_start(before, later, tx.role) }
-      old_row?.read(reader) is some(earlier) and goes_on_from(earlier, later)
+      old_row?.read(reader) is some(earlier) and goes_on_from(earlier, later, tx.now)
     })
 
     kept_in_order =
@@ -185,11 +188,12 @@ fn is_fresh_start(db: State, started: Attempt, role: Int) -> Bool {
     and started.outcome is none
 }
 
-fn goes_on_from(earlier: Attempt, later: Attempt) -> Bool {
+fn goes_on_from(earlier: Attempt, later: Attempt, now: Moment) -> Bool {
   earlier.outcome is none
     and later.exercise_id == earlier.exercise_id
     and later.content == earlier.content
     and later.started == earlier.started
     and earlier.route.size <= later.route.size <= earlier.route.size + 1
     and later.route[..earlier.route.size] == earlier.route
+    and (later.outcome is none or later.outcome?.ended == now)
 }

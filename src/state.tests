@@ -21,7 +21,7 @@ fn attempt_with(route: [Move], outcome: Outcome? = none) -> Attempt {
 
 fn ended(route: [Move], is_reached: Bool, fewest: Int = 2) -> Attempt {
   tallies = habits.of_route(exercise_by("tess").content.page, route)
-  attempt_with(route, outcome: Outcome { is_reached, fewest, tallies })
+  attempt_with(route, outcome: Outcome { is_reached, fewest, tallies, ended: Moment.epoch() })
 }
 
 // Returns whether the rules let `user_id` make this edit. Tess has an exercise and a draft. Ann has
@@ -136,6 +136,13 @@ test "a change adds one move at most" {
 test "an attempt can't end with another route's tallies" {
   expect ann_may_save(2, ended([:next_item], false))
   expect not ann_may_save(2, Attempt { ..ended([:next_link], false), route: [:next_item] })
+}
+
+test "an attempt that ends says when it did" {
+  given_up = ended([:next_item], false)
+  time = each(none, some(Moment.epoch() + 1s))
+  outcome = given_up.outcome.map(it => Outcome { ..it, ended: time })
+  expect not ann_may_save(2, Attempt { ..given_up, outcome })
 }
 
 fn is_true(saved: Attempt) -> Bool { ends_truly(Private("ann", saved)) }
