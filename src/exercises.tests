@@ -100,6 +100,12 @@ test "an item that differs from the target only in what can't be heard is refuse
   expect content_of(details) fails e and e.message.contains("reads the same")
 }
 
+test "so is one that differs only in a curly apostrophe, a pause or a control character" {
+  twin = each("Today’s news", "Today's news…", "Today's news,", "Today's\u{1} news")
+  details = Details { ..library, lines: "l: Today's news\nl: {twin}", target: "link: {twin}" }
+  expect content_of(details) fails e and e.message.contains("reads the same")
+}
+
 test "one that can be told from it by ear is accepted" {
   lines = "l: Part 1.5\nl: {each("Part 15", "Part 1 5", "Part 1.5+")}"
   expect content_of(Details { ..library, lines, target: "link: Part 1.5" }).page.target == 1
