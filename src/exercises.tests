@@ -106,8 +106,47 @@ test "so is one that differs only in a curly apostrophe, a pause or a control ch
   expect content_of(details) fails e and e.message.contains("reads the same")
 }
 
+table Quotes  | opening: Str | closing: Str {
+  bare        | ""           | ""
+  straight    | "\""         | "\""
+  curly       | "“"          | "”"
+  single      | "‘"          | "’"
+  french      | "« "         | " »"
+  parentheses | "("          | ")"
+}
+
+const pauses: List<Text> = [
+  "", ".", ",", ";", ":", "?!", "…", "...", " -", " —", "。", "？", "؟", "।",
+]
+
+const gaps: List<Text> = [" ", "  ", "\t", "\u{a0}", " \u{200b}", "\u{1} ", "\u{7f} "]
+
+// One way to write a word, none of which a voice reads out.
+data Styling { quotes: Quotes, pause: u8, gap: u8, is_upper: Bool, is_curly: Bool }
+
+fn Styling.of(self, word: Str) -> Text {
+  cased = if @is_upper { unicode.upper(word) } else { Text(word) }
+  spelled = if @is_curly { cased.replace("'", "’") } else { cased }
+  "{@quotes.opening}{spelled}{@quotes.closing}{pauses[Int(@pause) % pauses.size]}{gaps[Int(@gap) % gaps.size]}"
+}
+
+test "however two items are punctuated, they clash exactly if their words are the same" (
+  a: (Styling, Styling),
+  b: (Styling, Styling),
+  has_same_words: Bool,
+) {
+  target = "link: {a.0.of("today's")}{a.1.of("news")}"
+  other = "link: {b.0.of("today's")}{b.1.of(if has_same_words { "news" } else { "menu" })}"
+  details = Details { ..library, lines: "{other}\n{target}", target: unicode.trim(target) }
+  if has_same_words {
+    expect content_of(details) fails e and e.message.contains("reads the same")
+  } else {
+    expect content_of(details).page.target == 2
+  }
+}
+
 test "one that can be told from it by ear is accepted" {
-  lines = "l: Part 1.5\nl: {each("Part 15", "Part 1 5", "Part 1.5+")}"
+  lines = "l: Part 1.5\nl: {each("Part 15", "Part 1 5", "Part 1.5+", "Part 1.5%", "Part -1.5", "Part #1.5")}"
   expect content_of(Details { ..library, lines, target: "link: Part 1.5" }).page.target == 1
 }
 
