@@ -150,6 +150,8 @@ test "one that can be told from it by ear is accepted" {
   expect content_of(Details { ..library, lines, target: "link: Part 1.5" }).page.target == 1
 }
 
+expect content_of(Details { ..library, lines: "l: «\nl: »", target: "link: »" }).page.target == 2
+
 // ## Through the page
 
 test "a tutor reads an exercise, publishes it, copies it and deletes the copy"
