@@ -1,7 +1,7 @@
 // These tests break each of the store's rules on purpose. The mutations never do, so nothing else
 // would notice if a rule were weakened or removed.
 import ../share/moves { Move }
-import ../share/pretend_page { page_of }
+import ../share/pretend_page { Item, page_of }
 import ./attempt { Outcome }
 
 fn exercise_by(author_id: Str, is_published: Bool = true) -> Exercise {
@@ -57,6 +57,14 @@ test "only its author or an admin changes an exercise" {
   expect not is_allowed("tom", :tutor, db => db.exercises.put(each("library", "new"), withdrawn))
   expect not is_allowed("tom", :tutor, db => db.exercises.put("library", exercise_by("tom")))
   expect not is_allowed("tom", :tutor, db => db.exercises.remove("library"))
+}
+
+test "an older page whose target has a twin can be kept as a draft, but not published" {
+  var older = exercise_by("tess", is_published: each(false, true))
+  items = older.content.page.items + [Item { kind: :link, label: "l4…" }]
+  older.content.page = PretendPage { ..older.content.page, items }
+  expect is_allowed("tess", :tutor, db => db.exercises.put("draft", older))
+    == (not older.is_published)
 }
 
 test "only its learner changes an attempt, and nobody removes one" {
