@@ -1,13 +1,13 @@
 // What tutors do with exercises.
 import calls { Edit, Seen }
 import fields
-import unicode
 import server/backend { Tx, User }
 import ../share/page_text
 import ../share/pretend_page { Item, Jumps, PretendPage }
 import ./access
 import ./account
 import ./samples
+import ./sound
 import ./state { Content, Exercise, Instructions, State, Title }
 
 pub data ExerciseRow { id: Text, title: Text, author: Text, items: Int, is_published: Bool }
@@ -126,51 +126,21 @@ fn details_of(content: Content) -> Details {
 }
 
 pub fn content_of(details: Details) -> Content {
+  claim if succeeds { sound.has_clear_target(result.page) }
+
   items = page_text.parse(details.lines) catch mistake {
     fail calls.invalid(mistake.message, field: "lines")
   }
 
   target = page_text.position_of(items, details.target)
     else fail calls.invalid("Choose one of the page's items as the target.", field: "target")
-  if items.count(item => sounds_like(item, items[target - 1])) > 1 {
+  page = PretendPage { items, target, jumps: details.jumps }
+  if not sound.has_clear_target(page) {
     fail calls.invalid(
       "Another item reads the same as the target. Reword one of them.",
       field: "target",
     )
   }
 
-  page = PretendPage { items, target, jumps: details.jumps }
   Content { title: details.title, instructions: details.instructions, page }
 }
-
-fn sounds_like(a: Item, b: Item) -> Bool {
-  a.kind == b.kind and sound_of(a.label) == sound_of(b.label)
-}
-
-// A listener can't hear case, spacing, invisible characters, or the marks around a word.
-fn sound_of(label: Str) -> Text {
-  visible = unicode.split_where(label, is_invisible).join("").replace("’", "'")
-  words = unicode.words(visible)
-  spoken = words.map(without_marks).filter(word => word is not ("" | "-" | "–" | "—"))
-  if not spoken.is_empty() { return unicode.name_key(spoken.join(" ")) }
-
-  // A mark is read out if it's all that there is, as in a link that's just "»".
-  unicode.split_suffix_where(words.join(" "), c => is_pause(c) or c == ' ').0
-}
-
-fn without_marks(word: Str) -> Text {
-  opened = unicode.split_prefix_where(word, is_quote_or_bracket).1
-  unicode.split_suffix_where(opened, c => is_quote_or_bracket(c) or is_pause(c)).0
-}
-
-fn is_invisible(c: Char) -> Bool {
-  unicode.is_default_ignorable(c) or (unicode.category(c) is :control and not c.is_space())
-}
-
-fn is_quote_or_bracket(c: Char) -> Bool {
-  c is '"' | '\'' | '¿' | '¡'
-    or unicode.category(c) is :open_punctuation | :close_punctuation | :initial_punctuation
-      | :final_punctuation
-}
-
-fn is_pause(c: Char) -> Bool { ".,;:?!…。、，；：？！،؛؟।".contains("{c}") }

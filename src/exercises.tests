@@ -1,4 +1,5 @@
 import test_tabs { css }
+import unicode
 import server/scenarios { TestClient, anonymous }
 import ./account { joined, signed_in }
 import ./main { play }

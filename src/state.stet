@@ -8,6 +8,7 @@ import ../share/pretend_page { PretendPage }
 import ./attempt { Attempt, max_daily_attempts }
 import ./habits
 import ./roles { Role }
+import ./sound
 
 // A form shows the message that follows each `where`.
 pub type UserName = Text
@@ -95,6 +96,15 @@ pub State is saved_state.Stored {
 
     kept_by_author = tx.keeps_rule("only its author or an admin changes an exercise", by_author)
     proved require kept_by_author
+
+    is_clear = exercises.all_changes(before.exercises, (_, _, new_row) => {
+      saved = new_row else return true
+      not saved.is_published or sound.has_clear_target(saved.content.page)
+    })
+
+    kept_is_clear =
+      tx.keeps_rule("a target isn't published beside one that sounds the same", is_clear)
+    proved require kept_is_clear
 
     by_learner = attempts.all_changes(before.attempts, (key, _, new_row) => {
       key.0 == tx.user_id and new_row?.owner == tx.user_id
