@@ -35,7 +35,7 @@ Practice:
 - A tutor can let jumps wrap around the ends of the page. Next item and Previous item never wrap.
 - A position is outdated once any other move has been made, even if that led back to the same item. Giving up from one is refused too.
 - A learner has at most one attempt under way at each exercise. Starting again continues it.
-- The target can't read the same as another item, since a learner couldn't tell which was meant. Case, spacing, invisible characters, a curly apostrophe, a dash between words, quotes or brackets around a word, and a pause such as `.`, `,` or `…` after one don't make them differ. This is checked when a page is written or edited.
+- The target can't read the same as another item, since a learner couldn't tell which was meant. Case, spacing, invisible characters, a curly apostrophe, a dash between words, quotes or brackets around a word, and a pause such as `.`, `,` or `…` after one don't make them differ. This is checked when a page is written, edited or published.
 - A page has at most 150 items of 200 characters each, and an attempt at most 1,000 moves.
 - Nobody can start more than 500 attempts in 24 hours. They can still continue one that's under way.
 - A shortcut counts once in an attempt, however long the learner walked beside it. It isn't missed if they took it in the end, or made another move that was just as good. If two jumps would have done, only the one that the app suggests is missed.

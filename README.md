@@ -30,6 +30,7 @@ The proofs are about calls that return. They trust Stet's store and its sign-in,
 
 **What's saved, whatever mutation is called** (src/state.stet)
 - Only tutors write exercises, and only its author or an admin changes one.
+- No exercise is saved as published unless its target passes the check for items that sound the same. Which items do is only tested.
 - Only its learner changes an attempt. It keeps its page and its earlier moves, grows by one move at most, and never changes once it has ended. None is started while that learner has another under way at the same exercise, or if their 500th attempt back is less than 24 hours old.
 - An attempt is "reached" exactly when its route ends on the target, and no move is made after that. Its `fewest` is the shortest route's length, its tallies are those of its own route, and it records when it ended.
 

@@ -101,6 +101,12 @@ export mutation set_published(
   id = seen.value.id
   saved = access.exercise_to_change(db, user, id)
   seen.check_unchanged(shown(id, saved))
+  if is_published and not sound.has_clear_target(saved.content.page) {
+    fail calls.invalid(
+      "Another item reads the same as the target. Edit the page before you publish it."
+    )
+  }
+
   db.exercises.put(id, Exercise { ..saved, is_published })
 }
 
