@@ -25,8 +25,9 @@ The proofs are about calls that return. They trust Stet's store and its sign-in,
 - The route that's called shortest reaches the target, uses only the moves that were switched on, and is no longer than any other route of those moves.
 
 **Practice** (src/practice.stet, src/attempt_view.stet)
-- A press is accepted exactly when the caller's attempt is under way, the screen had seen every earlier move, the move is switched on, and there's room for it. It saves that move, and says truly whether it reached the target. Giving up is accepted exactly when the first two hold.
-- The trail has the item that each move landed on, and no other. The view has its review, with the page and that shortest route, exactly when the attempt has ended. Its score has no shortest length before then.
+- A start that's accepted gives the number of the caller's own attempt that's under way at that exercise. That it's accepted when it should be is only tested.
+- A press is accepted exactly when the caller's attempt is under way, the screen had seen every earlier move, the move is switched on, and there's room for it. It saves that move, and says truly whether it reached the target. Giving up is accepted exactly when the first two hold. Neither changes any other attempt.
+- A learner can read each of their attempts, and is shown the one that they asked for. The trail has the item that each move landed on, and no other. The view has its review, with the page and that shortest route, exactly when the attempt has ended. Its score has no shortest length before then.
 
 **What's saved, whatever mutation is called** (src/state.stet)
 - Only tutors write exercises, and only its author or an admin changes one.

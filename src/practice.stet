@@ -7,14 +7,30 @@ import ../share/moves { Move }
 import ./access
 import ./attempt { Attempt, max_daily_attempts }
 import ./attempt_view { ShownAttempt }
-import ./state { State }
+import ./state { AttemptKey, State }
 
 export query my_attempt(user: User, db: State, number: Int) -> ShownAttempt {
+  claim succeeds == (saved(db, user, number) is not none)
+  claim if succeeds and saved(db, user, number) is some(tried) {
+    result == attempt_view.shown(tried)
+  }
+
   attempt_view.shown(access.attempt_of(db, user, user.id, number))
 }
 
 // Returns the number of a new attempt, or of the one that's already under way.
 export mutation start(user: User, edit db: State, edit tx: Tx, exercise_id: Text) -> Int {
+  claim if succeeds {
+    any key: AttemptKey {
+      key.1 == result
+        and db.attempts.row(key) is some(stored)
+        and stored.owner == user.id
+        and access.opened(user, stored) is some(tried)
+        and tried.exercise_id == exercise_id
+        and tried.outcome is none
+    }
+  }
+
   if access.number_under_way(db, user, exercise_id) is some(number) { return number }
 
   content = access.exercise_to_practice(db, user, exercise_id).content
@@ -61,6 +77,8 @@ export mutation press(
         == (moves.position_after(later.content.page, later.route) == later.content.page.target)
   }
 
+  claim db.attempts.differs_only_at(old db.attempts, (user.id, number))
+
   moved = access.attempt_of(db, user, user.id, number).after_move(moves_seen, move, now)
   db.attempts.put((user.id, number), Private(user.id, moved))
   moved.outcome is not none
@@ -79,6 +97,8 @@ export mutation give_up(user: User, edit db: State, now: Now, number: Int, moves
       and later.route == tried.route
       and later.outcome?.is_reached == false
   }
+
+  claim db.attempts.differs_only_at(old db.attempts, (user.id, number))
 
   ended = access.attempt_of(db, user, user.id, number).given_up(moves_seen, now)
   db.attempts.put((user.id, number), Private(user.id, ended))
