@@ -40,6 +40,7 @@ Practice:
 - Nobody can start more than 500 attempts in 24 hours. They can still continue one that's under way.
 - A shortcut counts once in an attempt, however long the learner walked beside it. It isn't missed if they took it in the end, or made another move that was just as good. If two jumps would have done, only the one that the app suggests is missed.
 - An attempt that was saved without the time of its end counts as having ended when it began.
+- Of moves that are equally good, the app suggests a forward one first, and then goes by heading, field, link and item, in that order.
 - Tutors can practice too, even on drafts. They're left out of the lists of learners, as are disabled accounts.
 - Quick presses all count, in order. If one is refused or reaches the target, those waiting behind it are dropped.
 - A learner's best try is the one with the fewest extra moves, even if the page has been edited since.

@@ -13,6 +13,11 @@ test "of routes that tie, it suggests the one by headings" {
   expect route(page_of("llhlthtl", 8)) == [:next_heading, :next_heading, :next_link]
 }
 
+test "if a field and a link tie, it suggests the field" {
+  expect route(page_of("tltft", 3)) == [:next_field, :previous_item]
+  expect route(page_of("lflflfltft", 8, jumps: Jumps { wrap: true }))[0] == :previous_field
+}
+
 test "it can be quicker to overshoot and come back" {
   expect route(page_of("lllltth", 4)) == [:next_heading, :previous_link]
 }
