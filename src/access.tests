@@ -1,14 +1,15 @@
 import calls { Edit }
 import server/access_test { Customer }
-import server/scenarios { Reply, TestClient, anonymous }
+import server/scenarios { Reply, TestClient, anonymous, checkpoint }
 import server/two_worlds
 import ../share/moves { Move }
 import ../share/pretend_page { Jumps }
-import ./account { joined, signed_in }
+import ./account { joined, mailed_code, signed_in }
 import ./exercises { Details, as_seen, library, publish }
 import ./main { play }
 import ./people { id_of, invited }
 import ./practice { walk }
+import ./reset
 
 // This fails if a user can see or change what's another's, or use what's only for staff. It finds
 // each export by itself. If the app is meant to share something, list that here.
@@ -50,6 +51,7 @@ test "a learner can't tell which route another took" with scenarios {
     )
     ann.send(Server.practice.give_up(1, 1))
     try_to_add_exercise(bo)
+    accept_invitations(bo)
   })
 }
 
@@ -92,6 +94,7 @@ fn practice_on_either_page(edit worlds: two_worlds.Worlds, beginning: Str) {
   _ = walk(ann, id, [:next_item, :previous_item])
   try_refused_calls(ann)
   try_to_add_exercise(ann)
+  accept_invitations(ann)
 }
 
 // two_worlds compares these refusals byte for byte.
@@ -116,6 +119,15 @@ fn rewrite(tutor: TestClient, id: Str, lines: Str) -> Reply {
 fn try_to_add_exercise(learner: TestClient) {
   expect learner.send(Server.exercises.add(library)) fails e and e.kind is :forbidden
   expect anonymous().send(Server.exercises.add(library)) fails e and e.kind is :signed_out
+}
+
+// Nor can it make up a mailed code. These are for new accounts, so that no outsider is signed out.
+fn accept_invitations(learner: TestClient) {
+  for (name, outsider) in [("cy", learner), ("di", anonymous())] {
+    since = checkpoint()
+    signed_in("admin").send(Server.people.invite(name, "{name}@example.com", :learner))
+    outsider.send(Server.reset.set_password(mailed_code(name, since), "a-password"))
+  }
 }
 
 // List what a lower role may use after `except`, so that a route that's added later is refused too.
