@@ -7,7 +7,9 @@ The brief is silent on these, so each is a decision that the owner may want to c
 - **Which moves did a learner "have"?** Next item and Previous item always, and whichever of the heading, link and field jumps the tutor had switched on when the attempt began.
 - **What is a neglected jump?** A jump is a *shortcut* where it starts a shortest route to the target, and neither Next item nor Previous item does. A learner neglects a jump if they missed more of its shortcuts than they took, over the last 20 of their attempts to end.
 - **Is a miss fair on a page that the learner has never met?** Shortcuts are judged with the whole page known, so sensible exploring can count as a miss. The figures are for a tutor to read, and aren't a grade.
-- **May a learner try again after seeing the answer?** Yes. Those tries count towards their habits too, so the tutor is shown each learner's first try beside their best.
+- **May a learner try again after seeing the answer?** Yes. Those tries count towards their habits too, so the tutor is shown each learner's first try beside their best. A first try may still come after seeing the page, in a copy of the exercise or from a second account.
+- **Should giving up before any move count towards habits?** It does, so 20 of those clear a learner's habits, and the tutor reads "Too early to tell". The alternative is to leave out attempts with no moves.
+- **Should anyone be able to join?** They can, and no attempt is ever removed. If a page of the largest size is published, each account can use up about 60 MB of the server's memory a day until a tutor disables it. The alternatives are to admit learners by invitation only (share/joining.stet), or to let an admin erase an account's attempts.
 
 ## Rules that must always hold
 Who may see and do what:
@@ -38,7 +40,7 @@ Practice:
 - The target can't read the same as another item, since a learner couldn't tell which was meant. Case, spacing, invisible characters, a curly apostrophe, a dash between words, quotes or brackets around a word, and a pause such as `.`, `,` or `…` after one don't make them differ. This is checked when a page is written, edited or published.
 - A page has at most 150 items of 200 characters each, and an attempt at most 1,000 moves.
 - Nobody can start more than 500 attempts in 24 hours. They can still continue one that's under way.
-- A shortcut counts once in an attempt, however long the learner walked beside it. It isn't missed if they took it in the end, or made another move that was just as good. If two jumps would have done, only the one that the app suggests is missed.
+- A shortcut counts once in an attempt, however long the learner walked beside it. It isn't missed if they took that jump in the end, while it still saved a move. A move that's just as good misses nothing, but doesn't undo an earlier miss. If two jumps would have done, only the one that the app suggests is missed.
 - An attempt that was saved without the time of its end counts as having ended when it began.
 - Of moves that are equally good, the app suggests a forward one first, and then goes by heading, field, link and item, in that order.
 - Tutors can practice too, even on drafts. They're left out of the lists of learners, as are disabled accounts.

@@ -32,7 +32,7 @@ The proofs are about calls that return. They trust Stet's store and its sign-in,
 **What's saved, whatever mutation is called** (src/state.stet)
 - Only tutors write exercises, and only its author or an admin changes one.
 - No exercise is saved as published unless its target passes the check for items that sound the same. Which items do is only tested.
-- Only its learner changes an attempt. It keeps its page and its earlier moves, grows by one move at most, and never changes once it has ended. None is started while that learner has another under way at the same exercise, or if their 500th attempt back is less than 24 hours old.
+- Only its learner changes an attempt. It keeps its page and its earlier moves, grows by one move at most, and never changes once it has ended. None is started while that learner has another under way at the same exercise, or after they've started 500 in 24 hours.
 - An attempt is "reached" exactly when its route ends on the target, and no move is made after that. Its `fewest` is the shortest route's length, its tallies are those of its own route, and it records when it ended.
 
 **Habits** (src/habits.stet, src/progress.stet)
@@ -51,11 +51,11 @@ The proofs are about calls that return. They trust Stet's store and its sign-in,
 - The proofs don't cover attempts that another release saved. Before it serves, a release checks that those stop at their targets and have a true "reached" and `fewest`, and it won't start otherwise. So a change to where moves land has to allow for older attempts (`stet doc STORE-RULES.invariants`).
 
 ## What's only tested
-- That no other reply, such as a list of exercises or a record of habits, gives away the page ahead or another learner's route (src/access.tests). Those tests don't reach the call that sets a forgotten password. Nothing checks what a reply's timing gives away.
+- That no other reply, such as a list of exercises or a record of habits, gives away the page ahead or another learner's route (src/access.tests). Nothing checks what a reply's timing gives away.
 - That the whole server agrees with a plain model, on generated pages, routes, edits and restarts (src/model.tests).
 - All that the screens show, say and send, including the route in words, the reports and where the focus goes.
 - Reading a page from text, refusing a target that reads like another item, and joining and signing in.
-- Outdated windows, quick and simultaneous presses, lost replies, crashes, and the largest page.
+- Outdated windows, quick and simultaneous presses, lost replies, crashes, the largest page and a long history.
 
 **It hasn't been tried with a real screen reader.** Its focus, its live region's text and its buttons' names were checked in Chromium.
 
@@ -77,5 +77,6 @@ For a hosting service, run `stet release --verify --target x86_64-linux-gnu` and
 - HOST=0.0.0.0 serves other machines, and PORT is 8080 by default. HOSTS lists the names that people call it by, separated by commas, such as notes.example.com or a router's nas.lan or nas.fritz.box. The server refuses any other, apart from an address or a local name such as localhost.
 - STET_BEHIND_PROXY=https says that a proxy in front of it handles TLS. With no proxy, as on a local network, set it to `none`. Passwords and cookies then travel unencrypted.
 - DATA is the folder that it saves in, which has to be on a disk that lasts. After the first start, set DATA_THERE=1, so that it won't start empty if that disk is missing. Back it up with `out/backup --from FOLDER --to NEW_FOLDER`, and never with cp.
+- STET_MEMORY limits its memory, as in 2G. Each attempt stays there for good, with its own copy of its page: about 1 KB for a sample, and over 100 KB for the largest page. Nothing more is saved once it's three quarters full.
 - ADMIN_EMAIL and ADMIN_PASSWORD add an admin. Use an address that's yours, since its mail can reset the password. If no admin can sign in, a new address adds another.
 - SMTP is the mail relay's HOST:PORT, and SMTP_LOGIN is user:password@HOST if it needs a login. MAIL_FROM is the sender's address, and SITE_URL is where a mail's links lead.
