@@ -1,13 +1,6 @@
 # Notes
 
 ## Open questions
-The brief is silent on these, so each is a decision that the owner may want to change.
-
-- **Whose learners are they?** One site is one school. Every learner gets every published exercise, and every tutor sees every learner's routes. There are no classes.
-- **Which moves did a learner "have"?** Next item and Previous item always, and whichever of the heading, link and field jumps the tutor had switched on when the attempt began.
-- **What is a neglected jump?** A jump is a *shortcut* where it starts a shortest route to the target, and neither Next item nor Previous item does. A learner neglects a jump if they missed more of its shortcuts than they took, over the last 20 of their attempts to end.
-- **Is a miss fair on a page that the learner has never met?** Shortcuts are judged with the whole page known, so sensible exploring can count as a miss. The figures are for a tutor to read, and aren't a grade.
-- **May a learner try again after seeing the answer?** Yes. Those tries count towards their habits too, so the tutor is shown each learner's first try beside their best. A first try may still come after seeing the page, in a copy of the exercise or from a second account.
 - **Should giving up before any move count towards habits?** It does, so 20 of those clear a learner's habits, and the tutor reads "Too early to tell". The alternative is to leave out attempts with no moves.
 - **Should anyone be able to join?** They can, and no attempt is ever removed. If a page of the largest size is published, each account can use up about 60 MB of the server's memory a day until a tutor disables it. The alternatives are to admit learners by invitation only (share/joining.stet), or to let an admin erase an account's attempts.
 
@@ -28,16 +21,23 @@ Practice:
 - A move sent from an outdated position is refused, and isn't counted.
 - Each press counts once. No move is taken back, and an attempt that has ended never changes.
 - An attempt ends as soon as it lands on the target. It's "reached" exactly then, and is compared with the true shortest length.
+- No attempt is erased.
 - Editing, unpublishing or deleting an exercise doesn't change an attempt that has begun.
 - Nobody is said to have missed a jump that they didn't have, or any jump on a route that was as short as can be.
 
 ## Other rules
+- One site is one school. Every learner gets every published exercise, and every tutor sees every learner's routes. There are no classes.
+- The moves that a learner *had* are Next item, Previous item, and whichever of the heading, link and field jumps the tutor had switched on when the attempt began.
+- A jump is a *shortcut* where it starts a shortest route to the target, and neither Next item nor Previous item does.
+- A learner *neglects* a jump if they missed more of its shortcuts than they took, over the last 20 of their attempts to end.
+- Shortcuts are judged with the whole page known, so sensible exploring can count as a miss. The figures are for a tutor to read, and aren't a grade.
+- A learner may try again after seeing the answer. Those tries count towards their habits too, so the tutor is shown each learner's first try beside their best.
 - An attempt starts at the top of the page, just before the first item.
 - A press that finds nothing, such as Next heading after the last heading, leaves the learner where they were and still counts.
 - A tutor can let jumps wrap around the ends of the page. Next item and Previous item never wrap.
 - A position is outdated once any other move has been made, even if that led back to the same item. Giving up from one is refused too.
 - A learner has at most one attempt under way at each exercise. Starting again continues it.
-- The target can't read the same as another item, since a learner couldn't tell which was meant. Case, spacing, invisible characters, a curly apostrophe, a dash between words, quotes or brackets around a word, and a pause such as `.`, `,` or `…` after one don't make them differ. This is checked when a page is written, edited or published.
+- The target can't read the same as another item, since a learner couldn't tell which was meant. Case, spacing, invisible characters, a curly apostrophe, a dash between words, quotes or brackets around a word, and a pause such as `.`, `,` or `…` after one don't make them differ. This is checked when a page is written, edited or published, so a page with such a twin that's already published stays so.
 - A page has at most 150 items of 200 characters each, and an attempt at most 1,000 moves.
 - Nobody can start more than 500 attempts in 24 hours. They can still continue one that's under way.
 - A shortcut counts once in an attempt, however long the learner walked beside it. It isn't missed if they took that jump in the end, while it still saved a move. A move that's just as good misses nothing, but doesn't undo an earlier miss. If two jumps would have done, only the one that the app suggests is missed.

@@ -5,7 +5,9 @@ Blind learners practice moving through pretend web pages by headings, links and 
 - **A tutor** types a page with one item on each line, picks its target, and chooses which jumps are allowed. They see which jumps each learner neglects, and can watch a route as it's made.
 - **A learner** moves by labeled buttons, or by NVDA's keys, and their screen reader says where they landed. On finishing or giving up, they get their count, a shortest route in words, and the shortcuts that they passed.
 
-NOTES.md has the rules, and the questions that the brief left open.
+A first try isn't always a first sight of the page, since the learner may have met it in a copy of the exercise.
+
+NOTES.md has the rules.
 
 ## Starting it
 It's written in Stet. The tests and `stet run --watch` need Node 22.15 or later, and one script needs Python 3.
