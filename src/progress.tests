@@ -1,6 +1,7 @@
-import test_tabs { css }
-import server/scenarios
+import test_tabs { BrowserTab, css }
+import server/scenarios { TestClient }
 import ../share/moves { Move }
+import ../share/pretend_page { Jumps }
 import ./account { joined, signed_in }
 import ./exercises { Details, library, publish }
 import ./main { play }
@@ -95,6 +96,90 @@ test "an attempt that's finished late counts, however long ago it began" with sc
     for _ in 0..20 { _ = walk(ann, easy_id, by_headings) }
     expect walk(ann, hard_id, by_links) == 1
     expect ann.send(Server.progress.my_record()).habits.sum(habit => habit.missed) == 1
+  })
+}
+
+// Next heading is a shortcut from the top, and from each of the next two items.
+const short_library = Details {
+  title: "Library",
+  lines: "link: Home\ntext: Welcome\ntext: Open daily\nheading: Hours",
+  target: "heading: Hours",
+  jumps: Jumps {},
+}
+
+// This has no shortcut.
+const notice = Details {
+  title: "Notice",
+  lines: "text: One\ntext: Two",
+  target: "text: Two",
+  jumps: Jumps {},
+}
+
+fn give_up_after(learner: TestClient, exercise_id: Str, route: [Move]) {
+  learner.send(Server.practice.give_up(walk(learner, exercise_id, route), route.size))
+}
+
+// Returns Ann, who has walked to the short library's heading item by item, and that exercise's id.
+fn after_one_miss(tutor: TestClient) -> (TestClient, Text) {
+  (ann, id) = (joined("ann"), publish(tutor, short_library))
+  _ = walk(ann, id, List.filled(4, Move.next_item))
+  (ann, id)
+}
+
+fn next_heading_row(tab: BrowserTab) -> Text { copy rows_of(tab.texts(css(".habits td")), 4)[1] }
+
+test "a jump stays neglected after 20 give-ups with no moves" with scenarios, test_tabs {
+  play(() => {
+    tutor = signed_in("admin")
+    (ann, id) = after_one_miss(tutor)
+    for _ in 0..20 { give_up_after(ann, id, []) }
+    expect next_heading_row(ann.open_tab("/progress")) == "Next heading | Neglected | 0 | 1"
+    expect ann.send(Server.progress.my_record()).attempts.size == 21
+
+    tab = tutor.open_tab("/learners")
+    expect tab.texts(css("td")) == ["ann", "Next heading missed 1 of 1", "21"]
+    tab.click("ann")
+    expect next_heading_row(tab) == "Next heading | Neglected | 0 | 1"
+  })
+}
+
+test "a jump stays neglected after 25 finishes of a page with no shortcut"
+    with scenarios, test_tabs {
+  play(() => {
+    tutor = signed_in("admin")
+    ((ann, _), notice_id) = (after_one_miss(tutor), publish(tutor, notice))
+    for _ in 0..25 { _ = walk(ann, notice_id, [:next_item, :next_item]) }
+    expect next_heading_row(ann.open_tab("/progress")) == "Next heading | Neglected | 0 | 1"
+  })
+}
+
+test "only an attempt that met a shortcut takes one of the 20 places" with scenarios, test_tabs {
+  play(() => {
+    (ann, id) = after_one_miss(signed_in("admin"))
+    for _ in 0..19 { _ = walk(ann, id, [:next_heading]) }
+    for _ in 0..5 { give_up_after(ann, id, []) }
+    expect next_heading_row(ann.open_tab("/progress")) == "Next heading | In use | 19 | 1"
+    _ = walk(ann, id, [:next_heading])
+    expect next_heading_row(ann.open_tab("/progress")) == "Next heading | In use | 20 | 0"
+  })
+}
+
+test "an attempt that's given up counts if it missed a shortcut" with scenarios, test_tabs {
+  play(() => {
+    (ann, id) = after_one_miss(signed_in("admin"))
+    give_up_after(ann, id, [:next_item])
+    expect next_heading_row(ann.open_tab("/progress")) == "Next heading | Neglected | 0 | 2"
+  })
+}
+
+test "a give-up with no moves shows no habit, but is still a try" with scenarios, test_tabs {
+  play(() => {
+    tutor = signed_in("admin")
+    id = publish(tutor, short_library)
+    give_up_after(joined("ann"), id, [])
+    expect tutor.open_tab("/learners").texts(css("td")) == ["ann", "Too early to tell", "1"]
+    expect tutor.open_tab("/exercises/{id}").texts(css("td"))
+      == ["ann", "Gave up after 0 moves", "Gave up after 0 moves", "1"]
   })
 }
 
