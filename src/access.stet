@@ -134,13 +134,15 @@ pub fn attempts_by<T: Owned>(
   describe_each(db, user, db.attempts.all().under(learner_id).reversed().keys(), describe)
 }
 
-// The outcomes of a learner's last attempts to end.
+// The outcomes of a learner's last attempts to end that took or missed a shortcut.
 pub fn latest_outcomes(db: State, user: User, learner_id: Str, limit: Int) -> List<Outcome> {
   claim every outcome in result { is_outcome_of(db, user, learner_id, outcome) }
+  claim every outcome in result { shows_habit(outcome) }
 
   var outcomes = List<Outcome>()
   for key in last_to_end(db, learner_id, limit) {
     invariant every found in outcomes { is_outcome_of(db, user, learner_id, found) }
+    invariant every found in outcomes { shows_habit(found) }
 
     if db.attempts.read(key, stored => copy opened(user, stored)?.outcome) is some(some(outcome)) {
       outcomes.push(outcome)
@@ -151,9 +153,25 @@ pub fn latest_outcomes(db: State, user: User, learner_id: Str, limit: Int) -> Li
 }
 
 fn last_to_end(db: State, learner_id: Str, limit: Int) -> List<AttemptKey> {
-  claim every key in result { key.0 == learner_id }
+  claim every key in result { key.0 == learner_id and earns_place(db, key) }
+  claim result.size <= max(limit, 0)
+
+  // No attempt that has earned a place is left out while there's one free.
+  claim every key: AttemptKey {
+    if key.0 == learner_id and earns_place(db, key) and result.size < limit { result.has(key) }
+  }
 
   db.attempts.all_by(it => it.by_ending).under(learner_id).reversed().limit(limit).keys()
+}
+
+spec fn earns_place(db: State, key: AttemptKey) -> Bool {
+  db.attempts.row(key) is some(stored)
+    and stored.read(private_rows.read_as(stored.owner))?.outcome is some(outcome)
+    and shows_habit(outcome)
+}
+
+spec fn shows_habit(outcome: Outcome) -> Bool {
+  any tally in outcome.tallies { tally.taken > 0 or tally.missed > 0 }
 }
 
 spec fn is_outcome_of(db: State, user: User, learner_id: Str, outcome: Outcome) -> Bool {

@@ -198,10 +198,11 @@ fn Learner.compare_reports(self, tutor: TestClient) {
     == record.habits
   expect record.attempts.reversed().map(it => it.score) == @tries.map(it => it.score())
 
-  ended = @tries.filter(it => it.has_ended)
+  // There are too few actions to fill the 20 places, which progress.tests does.
+  counted = @tries.filter(it => it.has_ended and it.taken.size + it.passed.size > 0)
   for jump in suggested_first {
-    taken = ended.sum(it => it.taken.count(cut => cut.0 == jump))
-    missed = ended.sum(it => it.passed.count(cut => cut.0 == jump and not it.taken.has(cut)))
+    taken = counted.sum(it => it.taken.count(cut => cut.0 == jump))
+    missed = counted.sum(it => it.passed.count(cut => cut.0 == jump and not it.taken.has(cut)))
     expect record.habits.first_where(it => it.jump == jump.label) is some(habit)
       and (habit.taken, habit.missed, habit.standing is :neglected)
         == (taken, missed, missed > taken)

@@ -188,19 +188,38 @@ type Times = Int where 1 <= it <= 20
 type Visit = leave_open(Lesson) | finish(Lesson, Way, Times)
 type Visits = List<Visit> where it.size <= 6
 
-// What each way through the library does with its shortcuts.
-table Way  | taken: Int | missed: Int {
-  headings | 2          | 0
-  links    | 2          | 1
-  items    | 0          | 3
+// What each way to end an attempt does with its shortcuts. The last two are at the notice.
+table Way         | taken: Int | missed: Int {
+  headings        | 2          | 0
+  links           | 2          | 1
+  items           | 0          | 3
+  give_up_on_step | 0          | 1
+  give_up_on_jump | 1          | 0
+  give_up_at_once | 0          | 0
+  finish_notice   | 0          | 0
+  give_up_notice  | 0          | 0
 }
 
-test "habits come from the last 20 attempts to end, in whatever order they began" (visits: Visits)
-    with scenarios {
+fn end_attempt(learner: TestClient, way: Way, library_id: Str, notice_id: Str) {
+  match way {
+    :headings => _ = walk(learner, library_id, by_headings)
+    :links => _ = walk(learner, library_id, by_links)
+    :items => _ = walk(learner, library_id, List.filled(9, Move.next_item))
+    :give_up_on_step => give_up_after(learner, library_id, [:next_item])
+    :give_up_on_jump => give_up_after(learner, library_id, [:next_heading])
+    :give_up_at_once => give_up_after(learner, library_id, [])
+    :finish_notice => _ = walk(learner, notice_id, [:next_item, :next_item])
+    :give_up_notice => give_up_after(learner, notice_id, [:next_link, :next_item])
+  }
+}
+
+test "habits come from the last 20 attempts to end that met a shortcut, in whatever order they began" (
+  visits: Visits,
+) with scenarios {
   set_time_limit(5m)
   play(() => {
     (tutor, ann) = (signed_in("admin"), joined("ann"))
-    ids = Lesson.all.map(_ => publish(tutor, library))
+    (ids, notice_id) = (Lesson.all.map(_ => publish(tutor, library)), publish(tutor, notice))
     for id in ids { _ = walk(ann, id, []) }
 
     twenty: List<Visit> = [:finish(:bank, :headings, 20)]
@@ -210,12 +229,8 @@ test "habits come from the last 20 attempts to end, in whatever order they began
       match visit {
         :leave_open(lesson) => _ = walk(ann, ids[Int(lesson)], [])
         :finish(lesson, way, times) => for _ in 0..times {
-          _ = walk(
-            ann,
-            ids[Int(lesson)],
-            [by_headings, by_links, List.filled(9, Move.next_item)][Int(way)],
-          )
-          latest.insert(0, way)
+          end_attempt(ann, way, ids[Int(lesson)], notice_id)
+          if way.taken + way.missed > 0 { latest.insert(0, way) }
         }
       }
 
