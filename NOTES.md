@@ -1,7 +1,6 @@
 # Notes
 
 ## Open questions
-- **Should giving up before any move count towards habits?** It does, so 20 of those clear a learner's habits, and the tutor reads "Too early to tell". The alternative is to leave out attempts with no moves.
 - **Should anyone be able to join?** They can, and no attempt is ever removed. If a page of the largest size is published, each account can use up about 60 MB of the server's memory a day until a tutor disables it. The alternatives are to admit learners by invitation only (share/joining.stet), or to let an admin erase an account's attempts.
 
 ## Rules that must always hold
@@ -24,12 +23,13 @@ Practice:
 - No attempt is erased.
 - Editing, unpublishing or deleting an exercise doesn't change an attempt that has begun.
 - Nobody is said to have missed a jump that they didn't have, or any jump on a route that was as short as can be.
+- An attempt that neither took nor missed a shortcut never changes anyone's habits.
 
 ## Other rules
 - One site is one school. Every learner gets every published exercise, and every tutor sees every learner's routes. There are no classes.
 - The moves that a learner *had* are Next item, Previous item, and whichever of the heading, link and field jumps the tutor had switched on when the attempt began.
 - A jump is a *shortcut* where it starts a shortest route to the target, and neither Next item nor Previous item does.
-- A learner *neglects* a jump if they missed more of its shortcuts than they took, over the last 20 of their attempts to end.
+- A learner *neglects* a jump if they missed more of its shortcuts than they took, over the last 20 of their attempts to end that took or missed at least one shortcut, or all of those if there are fewer. Any other attempt still shows in their history, and counts as a try, as a first or best try, and towards the day's limit.
 - Shortcuts are judged with the whole page known, so sensible exploring can count as a miss. The figures are for a tutor to read, and aren't a grade.
 - A learner may try again after seeing the answer. Those tries count towards their habits too, so the tutor is shown each learner's first try beside their best.
 - An attempt starts at the top of the page, just before the first item.

@@ -40,7 +40,8 @@ The proofs are about calls that return. They trust Stet's store and its sign-in,
 **Habits** (src/habits.stet, src/progress.stet)
 - A move is marked as taking or missing a shortcut exactly when it did, as NOTES.md defines that. Each shortcut counts once in an attempt, and isn't missed if it was ever taken.
 - No jump is missed if it was switched off, or on a route that was as short as can be.
-- A habit adds up the tallies of the attempts that were picked, all of which are that learner's and have ended. It's "neglected" exactly when more were missed than taken. That those are the latest 20, and that each report asks for the right learner, is only tested.
+- A habit adds up the tallies of the attempts that were picked, all of which are that learner's, have ended, and took or missed a shortcut. It's "neglected" exactly when more were missed than taken.
+- No other attempt takes one of the places, and none of that kind is passed over while a place is free. That the places go to the latest 20, that each is added up once, and that each report asks for the right learner, is only tested.
 
 **Secrets** (src/secrecy.stet, src/access.stet)
 - Whether a press or a give-up is refused, and in what words, doesn't depend on the page's items or its target.

@@ -1,3 +1,3 @@
-// Habits are read from this many of a learner's latest ended attempts, so that old ones can be
-// outgrown.
+// Habits are read from this many of a learner's latest ended attempts that took or missed a
+// shortcut, so that old ones can be outgrown.
 pub const recent_attempts = 20

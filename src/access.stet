@@ -138,11 +138,18 @@ pub fn attempts_by<T: Owned>(
 pub fn latest_outcomes(db: State, user: User, learner_id: Str, limit: Int) -> List<Outcome> {
   claim every outcome in result { is_outcome_of(db, user, learner_id, outcome) }
   claim every outcome in result { shows_habit(outcome) }
+  claim every key in last_to_end(db, learner_id, limit) {
+    if outcome_at(db, user, key) is some(outcome) { result.has(outcome) }
+  }
 
   var outcomes = List<Outcome>()
-  for key in last_to_end(db, learner_id, limit) {
+  keys = last_to_end(db, learner_id, limit)
+  for done, key in keys {
     invariant every found in outcomes { is_outcome_of(db, user, learner_id, found) }
     invariant every found in outcomes { shows_habit(found) }
+    invariant every earlier in keys[..done] {
+      if outcome_at(db, user, earlier) is some(found) { outcomes.has(found) }
+    }
 
     if db.attempts.read(key, stored => copy opened(user, stored)?.outcome) is some(some(outcome)) {
       outcomes.push(outcome)
@@ -161,7 +168,7 @@ fn last_to_end(db: State, learner_id: Str, limit: Int) -> List<AttemptKey> {
     if key.0 == learner_id and earns_place(db, key) and result.size < limit { result.has(key) }
   }
 
-  db.attempts.all_by(it => it.by_ending).under(learner_id).reversed().limit(limit).keys()
+  db.attempts.all_by(it => it.for_habits).under(learner_id).reversed().limit(limit).keys()
 }
 
 spec fn earns_place(db: State, key: AttemptKey) -> Bool {
@@ -172,6 +179,10 @@ spec fn earns_place(db: State, key: AttemptKey) -> Bool {
 
 spec fn shows_habit(outcome: Outcome) -> Bool {
   any tally in outcome.tallies { tally.taken > 0 or tally.missed > 0 }
+}
+
+spec fn outcome_at(db: State, user: User, key: AttemptKey) -> Outcome? {
+  opened(user, try db.attempts.row(key))?.outcome
 }
 
 spec fn is_outcome_of(db: State, user: User, learner_id: Str, outcome: Outcome) -> Bool {

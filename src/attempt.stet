@@ -20,6 +20,11 @@ pub data Outcome {
   ended: Moment? = none,  // The first release didn't save this.
 }
 
+// Whether the attempt took or missed a shortcut. Any other says nothing about a learner's habits.
+pub fn Outcome.met_shortcut(self) -> Bool {
+  @tallies.any(tally => tally.taken > 0 or tally.missed > 0)
+}
+
 // It has its own copy of the exercise, so that no later edit moves the page under the learner, or
 // judges them by jumps that they never had. There's no `outcome` while it's under way.
 pub data Attempt {

@@ -76,7 +76,7 @@ test "a learner's progress has their habits, and their attempts newest first"
   })
 }
 
-test "a miss is forgotten after 20 more attempts have ended" with scenarios {
+test "a miss is forgotten after 20 more attempts that met a shortcut have ended" with scenarios {
   play(() => {
     (id, ann) = (publish(signed_in("admin"), library), joined("ann"))
     _ = walk(ann, id, by_links)
@@ -138,7 +138,10 @@ test "a jump stays neglected after 20 give-ups with no moves" with scenarios, te
 
     tab = tutor.open_tab("/learners")
     expect tab.texts(css("td")) == ["ann", "Next heading missed 1 of 1", "21"]
+    which_count = "the last 20 attempts to end that took or missed at least one shortcut."
+    expect tab.has_text(css("main"), which_count)
     tab.click("ann")
+    expect tab.has_text(css("main"), which_count)
     expect next_heading_row(tab) == "Next heading | Neglected | 0 | 1"
   })
 }

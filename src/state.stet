@@ -28,9 +28,9 @@ pub data Exercise { author_id: Text, content: Content, is_published: Bool = fals
 pub type AttemptKey = (Text, Int)
 
 pub data AttemptIndexes {
-  by_exercise: store.Index<(Text, Text)>,  // an exercise's id and a learner's
-  under_way: store.Index<(Text, Text)>,    // the same, until it ends
-  by_ending: store.Index<(Text, Moment)>,  // a learner's id, and when it ended
+  by_exercise: store.Index<(Text, Text)>,   // an exercise's id and a learner's
+  under_way: store.Index<(Text, Text)>,     // the same, until it ends
+  for_habits: store.Index<(Text, Moment)>,  // a learner's id and when it ended, if it counts
 }
 
 pub AttemptIndexes is store.Indexes<AttemptKey, Private<Attempt>> {
@@ -43,7 +43,9 @@ pub AttemptIndexes is store.Indexes<AttemptKey, Private<Attempt>> {
     @by_exercise.add((tried.exercise_id, stored.owner))
     match tried.outcome {
       none => @under_way.add((tried.exercise_id, stored.owner))
-      some(outcome) => @by_ending.add((key.0, outcome.ended else tried.started))
+      some(outcome) => if outcome.met_shortcut() {
+        @for_habits.add((key.0, outcome.ended else tried.started))
+      }
     }
   }
 }

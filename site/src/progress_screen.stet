@@ -43,7 +43,7 @@ pub view RecordSections(record: Record, learner_id: Text? = none) {
 
 pub view ShortcutNote() {
   <p class="muted">
-    "A jump is a shortcut where it gets to the target sooner than Next item or Previous item would. It's neglected if more of its shortcuts were missed than taken, in the last {recent_attempts} attempts that ended."
+    "A jump is a shortcut where it gets to the target sooner than Next item or Previous item would. It's neglected if more of its shortcuts were missed than taken, in the last {recent_attempts} attempts to end that took or missed at least one shortcut."
   </p>
 }
 
