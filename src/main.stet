@@ -4,12 +4,15 @@
 import cores
 import settings
 import system
+import server/account as library_account
 import server/backend
 import server/built_page
 import server/compression
 import server/config
 import server/earlier_pages
 import server/http
+import server/members
+import server/password_reset
 import server/private_rows
 import server/saved_state
 import ./access
@@ -20,6 +23,15 @@ import ./state { database }
 
 // Apart from the store's rules and invariants, only access.opened can look inside a saved attempt.
 claim never uses private_rows.read_as except [access.opened, state.State.rules, state.ends_truly]
+
+// Nobody gets an account without an invitation, apart from the admin that the settings add. These
+// are the library's ways to add one. Each sign-up with a password ends in `sign_up_with_rules`.
+claim never uses password_reset.invite except [people.Invitation.save]
+claim never uses password_reset.invite_by_hand
+claim never uses members.add_account except [people.Invitation.save, people.add_first_admin]
+claim never uses members.sign_up_as_guest
+claim never uses members.sign_up_with_identity
+claim never uses library_account.sign_up_with_rules
 
 fn main() {
   system.private_file_modes()  // so that this machine's other users can't read what it saves

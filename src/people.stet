@@ -61,7 +61,10 @@ data Invitation { name: UserName, email: Text, role: Role }
 
 Invitation is backend.Change {
   fn save(self, staff: Staff, edit db: State, edit tx: Tx) {
-    if @role is not :learner { roles.check_at_least(staff.role, :admin) }
+    // `tx.role` is the caller's, whatever a mutation passes here. A visitor's is 0.
+    claim if succeeds { (old tx).role >= Role.tutor.rank() }
+
+    roles.check_at_least(tx.role, if @role is :learner { :tutor } else { :admin })
     member = password_reset.invite(edit tx, @email, members.as_staff(staff), database)
     members.set_role(edit tx, member.id, @role.rank(), members.as_staff(staff), database)
     db.names.put(member.id, @name)
