@@ -1,15 +1,16 @@
 # Notes
 
 ## Open questions
-- **Should anyone be able to join?** They can, and no attempt is ever removed. If a page of the largest size is published, each account can use up about 60 MB of the server's memory a day until a tutor disables it. The alternatives are to admit learners by invitation only (share/joining.stet), or to let an admin erase an account's attempts.
+There are none.
 
 ## Rules that must always hold
 Who may see and do what:
 
-- A visitor can only join, sign in or reset a password.
+- Nobody gets a new account without a tutor's or an admin's invitation, apart from the admin that the settings add.
+- A visitor can only sign in, accept an invitation or reset a password.
 - A learner practices published exercises, and sees only their own routes and habits.
 - A tutor writes exercises, reads those of other tutors, and sees each learner's routes and habits. Only its author or an admin changes an exercise.
-- An admin is a tutor who also gives out roles. Whoever joins by themselves is a learner.
+- An admin is a tutor who also gives out roles.
 - Nobody moves or gives up for someone else, not even a tutor.
 
 Practice:
@@ -26,6 +27,7 @@ Practice:
 - An attempt that neither took nor missed a shortcut never changes anyone's habits.
 
 ## Other rules
+- A call to join is refused and sends no mail, even with a code that was mailed earlier. Those who joined by themselves before keep their accounts and attempts.
 - One site is one school. Every learner gets every published exercise, and every tutor sees every learner's routes. There are no classes.
 - The moves that a learner *had* are Next item, Previous item, and whichever of the heading, link and field jumps the tutor had switched on when the attempt began.
 - A jump is a *shortcut* where it starts a shortest route to the target, and neither Next item nor Previous item does.

@@ -17,7 +17,7 @@ It's written in Stet. The tests and `stet run --watch` need Node 22.15 or later,
     stet prove             # proves the claims
     stet accept            # records the saved types, after they change
 
-Sign in as that admin, and under Exercises write one or publish the five samples. Anyone can join as a learner, with a code that's mailed to them, unless share/joining.stet says otherwise. `stet run` prints the mail. Under People, tutors invite and disable learners. Admins also give out roles, and can demote or disable each other.
+Sign in as that admin, and under Exercises write one or publish the five samples. Everyone else needs an invitation. Under People, tutors invite and disable learners, who choose a password by a mailed link. `stet run` prints the mail. Admins also give out roles, and can demote or disable each other.
 
 ## What's proved
 The proofs are about calls that return. They trust Stet's store and its sign-in, and stop at the values that the server sends.
@@ -43,6 +43,10 @@ The proofs are about calls that return. They trust Stet's store and its sign-in,
 - A habit adds up the tallies of the attempts that were picked, all of which are that learner's, have ended, and took or missed a shortcut. It's "neglected" exactly when more were missed than taken.
 - No other attempt takes one of the places, and none of that kind is passed over while a place is free. That the places go to the latest 20, that each is added up once, and that each report asks for the right learner, is only tested.
 
+**Accounts** (src/main.stet, src/people.stet)
+- No route or job adds an account, except by saving an invitation or by adding the admin from the settings. The claims name each way to add one that Stet's library has today, so a new way needs a new line.
+- An invitation is saved only if the caller is a tutor or an admin.
+
 **Secrets** (src/secrecy.stet, src/access.stet)
 - Whether a press or a give-up is refused, and in what words, doesn't depend on the page's items or its target.
 - An attempt that's under way looks the same on any two pages that have the same target item and jumps, and have sounded the same so far.
@@ -57,7 +61,7 @@ The proofs are about calls that return. They trust Stet's store and its sign-in,
 - That no other reply, such as a list of exercises or a record of habits, gives away the page ahead or another learner's route (src/access.tests). Nothing checks what a reply's timing gives away.
 - That the whole server agrees with a plain model, on generated pages, routes, edits and restarts (src/model.tests).
 - All that the screens show, say and send, including the route in words, the reports and where the focus goes.
-- Reading a page from text, refusing a target that reads like another item, and joining and signing in.
+- Reading a page from text, refusing a target that reads like another item, and accepting an invitation and signing in.
 - Outdated windows, quick and simultaneous presses, lost replies, crashes, the largest page and a long history.
 
 **It hasn't been tried with a real screen reader.** Its focus, its live region's text and its buttons' names were checked in Chromium.
@@ -82,4 +86,4 @@ For a hosting service, run `stet release --verify --target x86_64-linux-gnu` and
 - DATA is the folder that it saves in, which has to be on a disk that lasts. After the first start, set DATA_THERE=1, so that it won't start empty if that disk is missing. Back it up with `out/backup --from FOLDER --to NEW_FOLDER`, and never with cp.
 - STET_MEMORY limits its memory, as in 2G. Each attempt stays there for good, with its own copy of its page: about 1 KB for a sample, and over 100 KB for the largest page. Nothing more is saved once it's three quarters full.
 - ADMIN_EMAIL and ADMIN_PASSWORD add an admin. Use an address that's yours, since its mail can reset the password. If no admin can sign in, a new address adds another.
-- SMTP is the mail relay's HOST:PORT, and SMTP_LOGIN is user:password@HOST if it needs a login. MAIL_FROM is the sender's address, and SITE_URL is where a mail's links lead.
+- SMTP is the mail relay's HOST:PORT, and SMTP_LOGIN is user:password@HOST if it needs a login. MAIL_FROM is the sender's address, and SITE_URL is where a mail's links lead. Without mail, nobody can be invited.
