@@ -1,8 +1,10 @@
-import test_tabs { open_tab }
-import server/scenarios { TestClient, anonymous, checkpoint }
-import ./account { mailed_code, signed_in }
+import test_tabs { css, open_tab }
+import server/scenarios { TestClient, anonymous, becomes_true, checkpoint }
+import ./account { mailed_code, sign_in_by_form, signed_in }
+import ./exercises { publish }
 import ./main { play }
 import ./people
+import ./progress { short_library }
 import ./reset
 import ./roles { Role }
 
@@ -36,6 +38,31 @@ test "an admin invites someone as a tutor, demotes them, and disables them"
     expect ann.send(Server.people.list()) fails e and e.kind is :forbidden
     office.click("Disable ann@example.com")
     expect ann.send(Server.people.list()) fails e and e.kind is :signed_out
+  })
+}
+
+test "a tutor with no learners is led to invite one, who can then practice"
+    with scenarios, test_tabs {
+  play(() => {
+    (tess, _) = invited("tess", :tutor)
+    _ = publish(tess, short_library)
+    (office, watching, since) =
+      (tess.open_tab("/learners"), tess.open_tab("/learners"), checkpoint())
+    office.click("Invite learners under People")
+    office.type("Their name", "Di")
+    office.type("Their email", "di@example.com")
+    office.click("Invite")
+
+    tab = open_tab("/reset#{mailed_code("di", since)}")
+    tab.type("Password", "a-password")
+    tab.click("Set password")
+    tab.click("Sign in with it")
+    sign_in_by_form(tab, "di", "a-password")
+    tab.click("Start Library")
+    expect tab.address() == "/attempts/1" and tab.is_visible("Next heading")
+
+    expect becomes_true(5s, () => watching.texts(css("td")) == ["Di", "Too early to tell", "1"])
+    expect not watching.is_visible("Invite learners under People")
   })
 }
 

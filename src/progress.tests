@@ -100,7 +100,7 @@ test "an attempt that's finished late counts, however long ago it began" with sc
 }
 
 // Next heading is a shortcut from the top, and from each of the next two items.
-const short_library = Details {
+pub const short_library = Details {
   title: "Library",
   lines: "link: Home\ntext: Welcome\ntext: Open daily\nheading: Hours",
   target: "heading: Hours",

@@ -11,7 +11,7 @@ import ./progress { by_links, rows_of }
 test "a tutor sees which jumps each learner neglects" with scenarios, test_tabs {
   play(() => {
     ((tess, _), admin) = (invited("tess", :tutor), signed_in("admin"))
-    expect tess.open_tab("/learners").has_text(css("main"), "No learners have joined yet.")
+    expect tess.open_tab("/learners").has_text(css("main"), "There are no learners yet.")
 
     (id, ann, (_, left_id)) = (publish(admin, library), joined("ann"), invited("left"))
     _ = (walk(ann, id, by_links), walk(ann, id, by_headings), walk(ann, id, by_links))

@@ -21,17 +21,21 @@ view LearnersScreen() at "/learners" in Shell {
   task live { await Server.follow_changes() }
 
   <header><Heading text="Learners"/><a class="button" href="/people">"Invite a learner"</a></header>
-  <ShortcutNote/>
-  <data_table.Table table={@table} label="Learners" empty="No learners have joined yet.">
-    view cell(row, field) {
-      match field {
-        "name" => <a href="/learners/{row.id}">{row.name}</a>
-        "neglected" => <NeglectedJumps habits={row.habits}/>
-        else => "{@table.cell_text(row, field)}"
+  if @rows.is_empty() {
+    <p>"There are no learners yet. " <a href="/people">"Invite learners under People"</a> "."</p>
+  } else {
+    <ShortcutNote/>
+    <data_table.Table table={@table} label="Learners">
+      view cell(row, field) {
+        match field {
+          "name" => <a href="/learners/{row.id}">{row.name}</a>
+          "neglected" => <NeglectedJumps habits={row.habits}/>
+          else => "{@table.cell_text(row, field)}"
+        }
       }
-    }
-  </data_table.Table>
-  <Paging table={@table}/>
+    </data_table.Table>
+    <Paging table={@table}/>
+  }
 }
 
 view NeglectedJumps(habits: [Habit]) {
