@@ -10,7 +10,7 @@ A first try isn't always a first sight of the page, since the learner may have m
 NOTES.md has the rules.
 
 ## Starting it
-It's written in Stet. The tests and `stet run --watch` need Node 22.15 or later, and one script needs Python 3.
+It's written in Stet. The tests and `stet run --watch` need Node 22.15 or later, and two scripts need Python 3.
 
     ADMIN_EMAIL=you@example.com ADMIN_PASSWORD=… stet run --watch    # http://127.0.0.1:8081
     stet test --scripts    # runs the tests, and tries the built server
@@ -62,6 +62,7 @@ The proofs are about calls that return. They trust Stet's store and its sign-in,
 - That the whole server agrees with a plain model, on generated pages, routes, edits and restarts (src/model.tests).
 - All that the screens show, say and send, including the route in words, the reports and where the focus goes.
 - Reading a page from text, refusing a target that reads like another item, and accepting an invitation and signing in.
+- That data from before invitations still opens, with its accounts, routes and results (test/older_data.py).
 - Outdated windows, quick and simultaneous presses, lost replies, crashes, the largest page and a long history.
 
 **It hasn't been tried with a real screen reader.** Its focus, its live region's text and its buttons' names were checked in Chromium.

@@ -1,31 +1,6 @@
 #!/usr/bin/env python3
 """Plays the longest attempt on the largest page, against the built server."""
-import http.cookiejar
-import json
-import os
-import subprocess
-import time
-import urllib.request
-import uuid
-
-URL = os.environ["URL"]
-browser = urllib.request.build_opener(urllib.request.HTTPCookieProcessor(http.cookiejar.CookieJar()))
-
-
-def call(name, **arguments):
-    headers = {"content-type": "application/json", "origin": URL, "idempotency-key": str(uuid.uuid4())}
-    request = urllib.request.Request(f"{URL}/_calls/{name}", json.dumps(arguments).encode(), headers)
-    with browser.open(request, timeout=30) as reply:
-        return json.loads(reply.read() or "null")
-
-
-def wait_for_server():
-    for _ in range(300):
-        try:
-            return browser.open(f"{URL}/healthz", timeout=5).close()
-        except OSError:
-            time.sleep(0.1)
-    raise SystemExit("The server didn't start.")
+from built_server import call, serving
 
 
 def play():
@@ -47,11 +22,5 @@ def play():
     assert len(attempt["review"]["shortest"]) == 71
 
 
-settings = {"ADMIN_EMAIL": "admin@example.com", "ADMIN_PASSWORD": "a-long-password"}
-server = subprocess.Popen([os.environ["PROGRAM"]], env=os.environ | settings, stderr=subprocess.DEVNULL)
-try:
-    wait_for_server()
+with serving(ADMIN_EMAIL="admin@example.com", ADMIN_PASSWORD="a-long-password"):
     play()
-finally:
-    server.terminate()
-    server.wait()
