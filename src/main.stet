@@ -28,7 +28,7 @@ claim never uses private_rows.read_as except [access.opened, state.State.rules, 
 // are the library's ways to add one. Each sign-up with a password ends in `sign_up_with_rules`.
 claim never uses password_reset.invite except [people.Invitation.save]
 claim never uses password_reset.invite_by_hand
-claim never uses members.add_account except [people.Invitation.save, people.add_first_admin]
+claim never uses members.add_account
 claim never uses members.sign_up_as_guest
 claim never uses members.sign_up_with_identity
 claim never uses library_account.sign_up_with_rules
