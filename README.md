@@ -41,7 +41,7 @@ The proofs are about calls that return. They trust Stet's store and its sign-in,
 - A move is marked as taking or missing a shortcut exactly when it did, as NOTES.md defines that. Each shortcut counts once in an attempt, and isn't missed if it was ever taken.
 - No jump is missed if it was switched off, or on a route that was as short as can be.
 - A habit adds up the tallies of the attempts that were picked, all of which are that learner's, have ended, and took or missed a shortcut. It's "neglected" exactly when more were missed than taken.
-- No other attempt takes one of the places, and none of that kind is passed over while a place is free. That the places go to the latest 20, that each is added up once, and that each report asks for the right learner, is only tested.
+- An attempt that neither took nor missed a shortcut takes none of the places. One that did isn't passed over while a place is free. That there are 20 places and they go to the latest, that each is added up once, and that each report asks for the right learner, is only tested.
 
 **Accounts** (src/main.stet, src/people.stet)
 - No route or job adds an account, except by saving an invitation or by adding the admin from the settings. The claims name each way to add one that Stet's library has today, so a new way needs a new line.
