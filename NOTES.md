@@ -1,7 +1,7 @@
 # Notes
 
 ## Open questions
-There are none.
+- Should a site that already has exercises be offered the sixth sample? The button that publishes the samples only shows while there are no exercises, so for now it isn't.
 
 ## Rules that must always hold
 Who may see and do what:
@@ -17,6 +17,8 @@ Practice:
 
 - The shortest route reaches the target, and no route is shorter.
 - The shortest route uses only the moves that the learner had.
+- A jump by level never moves anyone to anything but a heading of exactly that level.
+- With all levels off, giving headings levels changes no landing, no shortest route's moves and no habit.
 - Until they finish or give up, a learner isn't told the shortest route, its length, or any item but the target and those they landed on, not even by a refusal. They can still read their own earlier attempts.
 - A move sent from an outdated position is refused, and isn't counted.
 - Each press counts once. No move is taken back, and an attempt that has ended never changes.
@@ -25,11 +27,19 @@ Practice:
 - Editing, unpublishing or deleting an exercise doesn't change an attempt that has begun.
 - Nobody is said to have missed a jump that they didn't have, or any jump on a route that was as short as can be.
 - An attempt that neither took nor missed a shortcut never changes anyone's habits.
+- Data that was saved before headings had levels still opens. Its exercises and attempts, ended or under way, have all levels off, and keep their moves, results and habits.
 
 ## Other rules
 - A call to join is refused and sends no mail, even with a code that was mailed earlier. Those who joined by themselves before keep their accounts and attempts.
 - One site is one school. Every learner gets every published exercise, and every tutor sees every learner's routes. There are no classes.
-- The moves that a learner *had* are Next item, Previous item, and whichever of the heading, link and field jumps the tutor had switched on when the attempt began.
+- The moves that a learner *had* are Next item, Previous item, and whichever of the heading, link, field and level jumps the tutor had switched on when the attempt began.
+- A heading may have a level from 1 to 6, written `heading 2: Sport` or `h2: Sport`, in either case, with or without the space. The editor gives back the first form. Levels may come in any order. Any other level, even `h02`, or a level on another kind of item, is refused with its line's number.
+- A learner hears "Heading level 2: Sport.", the whole page gives the level in the same way, and a sentence says: the level 2 heading “Sport”. A plain `heading:` has no level.
+- Each level is switched on by itself, whatever "By heading" says, and all six start off. One that's on adds a Previous and a Next button after the others, lowest level first, whether or not the page has such a heading.
+- A jump by level lands on the nearest heading of exactly that level, and wraps when the other jumps do. Next heading and Previous heading stop at every heading.
+- A level's key is its digit, and Shift with that key goes back. In the row of digits it's the key that counts, and not the symbol that it types, even on a keyboard whose digits need Shift.
+- In a route, a comma keeps a level apart from a count, as in "Next heading level 2, twice".
+- The shortcuts of all six levels add up into two habits, "Previous heading by level" and "Next heading by level", which are listed after Next heading. A jump by level never counts as taking Next heading or Previous heading.
 - A jump is a *shortcut* where it starts a shortest route to the target, and neither Next item nor Previous item does.
 - A learner *neglects* a jump if they missed more of its shortcuts than they took, over the last 20 of their attempts to end that took or missed at least one shortcut, or all of those if there are fewer. Any other attempt still shows in their history, and counts as a try, as a first or best try, and towards the day's limit.
 - Shortcuts are judged with the whole page known, so sensible exploring can count as a miss. The figures are for a tutor to read, and aren't a grade.
@@ -40,11 +50,12 @@ Practice:
 - A position is outdated once any other move has been made, even if that led back to the same item. Giving up from one is refused too.
 - A learner has at most one attempt under way at each exercise. Starting again continues it.
 - The target can't read the same as another item, since a learner couldn't tell which was meant. Case, spacing, invisible characters, a curly apostrophe, a dash between words, quotes or brackets around a word, and a pause such as `.`, `,` or `…` after one don't make them differ. This is checked when a page is written, edited or published, so a page with such a twin that's already published stays so.
+- Two headings with the same words read differently only if both have levels and those differ. `heading: Level 2 parking` and `h2: Parking` are twins too, since only a pause tells them apart.
 - A page has at most 150 items of 200 characters each, and an attempt at most 1,000 moves.
 - Nobody can start more than 500 attempts in 24 hours. They can still continue one that's under way.
 - A shortcut counts once in an attempt, however long the learner walked beside it. It isn't missed if they took that jump in the end, while it still saved a move. A move that's just as good misses nothing, but doesn't undo an earlier miss. If two jumps would have done, only the one that the app suggests is missed.
 - An attempt that was saved without the time of its end counts as having ended when it began.
-- Of moves that are equally good, the app suggests a forward one first, and then goes by heading, field, link and item, in that order.
+- Of moves that are equally good, the app suggests a forward one first, and then goes by heading, levels 1 to 6, field, link and item, in that order.
 - Tutors can practice too, even on drafts. They're left out of the lists of learners, as are disabled accounts.
 - Quick presses all count, in order. If one is refused or reaches the target, those waiting behind it are dropped.
 - A learner's best try is the one with the fewest extra moves, even if the page has been edited since.
