@@ -1,11 +1,14 @@
 // A tutor writes a page as plain text with an item on each line, as in "link: Opening hours".
 // That's quick to type, paste and rearrange, with a screen reader or without.
 import unicode
-import ./pretend_page { Item, Kind, Label, max_items, max_label_length }
+import ./pretend_page { Item, Kind, Label, Level, max_items, max_label_length }
 
 pub data Mistake { message: Text }
 
-pub fn line_of(item: Item) -> Text { "{item.kind.name}: {item.label}" }
+pub fn line_of(item: Item) -> Text {
+  level = item.level else return "{item.kind.name}: {item.label}"
+  "{item.kind.name} {level}: {item.label}"
+}
 
 pub fn write(items: [Item]) -> Text { items.map(line_of).join("\n") }
 
@@ -26,19 +29,35 @@ pub fn parse(text: Str) -> List<Item> {
 }
 
 fn parse_line(line: Str, number: Int) -> Item {
-  (word, rest) = line.cut(':')
+  (beginning, rest) = line.cut(':')
+  (word, digits) = unicode.split_suffix_where(unicode.trim(beginning), c => c.is_digit())
   (some(kind), some(words)) = (kind_called(word), rest)
     else fail mistake_in(line, number, "has to begin with heading:, link:, field: or text:")
+  level = level_called(digits)
+  if not digits.is_empty() {
+    if kind is not :heading {
+      fail mistake_in(line, number, "can't have a level. Only a heading can.")
+    }
+
+    if level is none {
+      fail mistake_in(line, number, "needs a level from 1 to 6, or none.")
+    }
+  }
+
   label = Label.of(unicode.trim(words))
     else fail mistake_in(line, number, "needs 1 to {max_label_length} characters after its colon.")
 
-  Item { kind, label }
+  Item { kind, label, level }
 }
 
 // A kind's first letter will do.
 fn kind_called(word: Str) -> Kind? {
   name = unicode.trim(word).lower_ascii()
   Kind.all.first_where(kind => kind.name == name or kind.name.first_bytes(1) == name)
+}
+
+fn level_called(digits: Str) -> Level? {
+  if digits.size == 1 { Level.of(try digits.to_int()) } else { none }
 }
 
 // This quotes the line too, since counting lines is slow by ear.

@@ -12,7 +12,10 @@ pub table Kind | label: Str {
 
 pub type Label = Text where not it.is_blank() and it.char_count() <= max_label_length
 
-pub data Item { kind: Kind, label: Label }
+pub type Level = Int where 1 <= it <= 6
+
+pub data Item { kind: Kind, label: Label, level: Level? = none }
+  where level is none or kind is :heading
 
 // Items are numbered from 1, and 0 is the top of the page, where every attempt starts.
 pub type Position = Int where 0 <= it <= max_items
@@ -35,11 +38,19 @@ pub fn PretendPage.item_at(self, position: Position) -> Item? { @items.get(posit
 
 pub fn PretendPage.target_item(self) -> Item { @items[@target - 1] }
 
+// What a screen reader says before an item's words.
+pub fn Item.role(self) -> Text {
+  if @level is some(level) { "{@kind.label} level {level}" } else { @kind.label }
+}
+
 // What a screen reader would say. It ends as a sentence does, so that the voice pauses after it.
 pub fn Item.spoken(self) -> Text {
   has_ending = @label.bytes.last() is some('.' | '?' | '!' | ':')
-  "{@kind.label}: {@label}{if has_ending { "" } else { "." }}"
+  "{@role()}: {@label}{if has_ending { "" } else { "." }}"
 }
 
 // How a sentence refers to it.
-pub fn Item.named(self) -> Text { "the {@kind.name} “{@label.strip_suffix(".") else @label}”" }
+pub fn Item.named(self) -> Text {
+  noun: Text = if @level is some(level) { "level {level} {@kind.name}" } else { @kind.name }
+  "the {noun} “{@label.strip_suffix(".") else @label}”"
+}

@@ -1,23 +1,44 @@
 // Makes a page with an item for each letter. For "hl" they're the heading "h1" and the link "l2".
+// A digit makes a heading of that level.
 pub fn page_of(letters: Str, target: Position, jumps: Jumps = Jumps {}) -> PretendPage {
   var items = List<Item>()
   for index, letter in letters.bytes {
-    kind = Kind.all.first_where(it => it.name[0] == letter) else panic("no such kind")
-    items.push(Item { kind, label: "{Char(letter)}{index + 1}" })
+    level = letter.to_digit(10).map(digit => Level(digit))
+    initial: u8 = if level is none { letter } else { 'h' }
+    kind = Kind.all.first_where(it => it.name[0] == initial) else panic("no such kind")
+    items.push(Item { kind, label: "{Char(initial)}{index + 1}", level })
   }
 
   PretendPage { items, target, jumps }
 }
 
+pub type DrawnItem = plain(Kind) | heading_at(Level)
+
+fn DrawnItem.letter(self) -> Text {
+  match self {
+    :plain(kind) => kind.name.first_bytes(1)
+    :heading_at(level) => "{level}"
+  }
+}
+
 // A test's generated parameter, of which every value makes a valid page.
-pub data DrawnPage { before: List<Kind>, target: Kind, after: List<Kind>, jumps: Jumps }
+pub data DrawnPage {
+  before: List<DrawnItem>,
+  target: DrawnItem,
+  after: List<DrawnItem>,
+  jumps: Jumps,
+}
 
 pub fn DrawnPage.page(self) -> PretendPage {
   before = @before[..min(@before.size, 70)]
-  kinds = before + [@target] + @after[..min(@after.size, 70)]
-  page_of(kinds.map(kind => "{Char(kind.name[0])}").join(""), before.size + 1, jumps: @jumps)
+  items = before + [@target] + @after[..min(@after.size, 70)]
+  page_of(items.map(item => item.letter()).join(""), before.size + 1, jumps: @jumps)
 }
 
 expect page_of("hlft", 2).target_item().spoken() == "Link: l2."
 expect Item { kind: :text, label: "Lost?" }.spoken() == "Text: Lost?"
 expect page_of("hlft", 3).target_item().named() == "the field “f3”"
+expect page_of("h3", 2).items.map(item => item.spoken()) == ["Heading: h1.", "Heading level 3: h2."]
+
+expect page_of("h3", 2).items.map(item => item.named())
+  == ["the heading “h1”", "the level 3 heading “h2”"]

@@ -153,6 +153,30 @@ test "one that can be told from it by ear is accepted" {
 
 expect content_of(Details { ..library, lines: "l: «\nl: »", target: "link: »" }).page.target == 2
 
+test "headings with the same words differ if both have levels and those differ" {
+  target = each("heading 2: Prices", "heading 3: Prices")
+  saved =
+    details_of(content_of(Details { ..library, lines: "H2: Prices\nheading3: Prices", target }))
+  expect saved.lines == "heading 2: Prices\nheading 3: Prices" and saved.target == target
+}
+
+test "otherwise they're twins, and neither can be the target" {
+  twin = each("heading: Prices", "heading 2: prices.", "heading: Level 2 prices")
+  details = Details {
+    ..library,
+    lines: "h2: Prices\n{twin}",
+    target: each("heading 2: Prices", twin),
+  }
+
+  expect content_of(details) fails e and e.message.contains("reads the same")
+}
+
+test "a heading that's heard with another level, or with its level twice, is no twin" {
+  other = each("heading: Level 3 prices", "heading 2: Level 2 prices", "text: Level 2 prices")
+  details = Details { ..library, lines: "h2: Prices\n{other}", target: "heading 2: Prices" }
+  expect content_of(details).page.target == 1
+}
+
 // ## Through the page
 
 test "a tutor reads an exercise, publishes it, copies it and deletes the copy"
@@ -216,5 +240,28 @@ test "a mistake in an edit is explained, and the target follows its item"
     tab.click("Save")
     expect tab.texts(css("h1")) == ["Library"]
     expect tab.is_visible("3 moves. Item by item, it takes 10.")
+  })
+}
+
+test "the editor explains levels, shows them, and gives them back in full"
+    with scenarios, test_tabs {
+  play(() => {
+    tab = signed_in("admin").open_tab("/exercises/new")
+    expect tab.has_text(css("#page-hint"), "A heading may have a level from 1 to 6")
+    tab.type("Title", "Shop")
+    tab.type("The page", "H2: Prices\nh: Offers\nheading3: Prices")
+    tab.type(css("select"), "heading 3: Prices")
+    outline: List<Text> = [
+      "Heading level 2: Prices",
+      "Heading: Offers",
+      "Heading level 3: Prices Target",
+    ]
+    expect tab.texts(css(".outline li")) == outline
+
+    tab.click("Save")
+    expect tab.texts(css(".outline li")) == outline
+    expect tab.has_text(css("main"), "The target is the level 3 heading “Prices”.")
+    tab.click("Edit")
+    expect tab.value("The page") == "heading 2: Prices\nheading: Offers\nheading 3: Prices"
   })
 }

@@ -8,7 +8,16 @@ pub fn has_clear_target(page: PretendPage) -> Bool {
 }
 
 fn sounds_like(a: Item, b: Item) -> Bool {
-  a.kind == b.kind and sound_of(a.label) == sound_of(b.label)
+  if a.kind != b.kind { return false }
+  if a.level is not none and b.level is not none and a.level != b.level { return false }
+  sound_of(a.label) == sound_of(b.label) or spells_out(a, b) or spells_out(b, a)
+}
+
+// Only a pause tells "Heading: Level 2 parking" from "Heading level 2: Parking".
+fn spells_out(plain: Item, other: Item) -> Bool {
+  plain.level is none
+    and other.level is some(level)
+    and sound_of(plain.label) == sound_of("level {level} {other.label}")
 }
 
 // A listener can't hear case, spacing, invisible characters, or the marks around a word.

@@ -110,7 +110,7 @@ view Editor(edit draft: Draft<Details>, children: view()) {
           ></textarea>
         </label>
         <small id="page-hint">
-          "Write one item on each line. Begin it with heading, link, field or text, and then a colon. The first letter will do, as in “h: Visit us”."
+          "Write one item on each line. Begin it with heading, link, field or text, and then a colon. The first letter will do, as in “h: Visit us”. A heading may have a level from 1 to 6, as in “heading 2: Sport” or “h2: Sport”."
         </small>
       </div>
       <TargetField target={edit @draft.target} items={@reading.items}/>

@@ -11,7 +11,7 @@ pub view PageOutline(page: PretendPage, marks: view(Int)) {
       is_target = index + 1 == page.target
       <li class="is-{item.kind.name}" class.is-target={is_target}>
         <KindIcon kind={item.kind}/>
-        <span class="spoken">"{item.kind.label}: "<span class="label">{item.label}</span>" "</span>
+        <span class="spoken">"{item.role()}: "<span class="label">{item.label}</span>" "</span>
         if is_target { <span class="badge warning">"Target"</span> }
         marks(index + 1)
       </li>
