@@ -2,7 +2,7 @@
 //
 // A jump is a *shortcut* where it starts a shortest route to the target, and neither step does.
 import ../share/moves { Move, landing, position_after }
-import ../share/pretend_page { Position, PretendPage, max_items, top }
+import ../share/pretend_page { Kind, Position, PretendPage, max_items, top }
 import ../share/shortest { Distance, gets_closer }
 
 pub type Verdict = took_shortcut | missed_shortcut(Move) | neither
@@ -13,7 +13,30 @@ pub data JudgedMove { start: Position, move: Move, verdict: Verdict }
 // How many of one jump's shortcuts were taken, and how many were missed.
 pub data Tally { jump: Move, taken: Int, missed: Int }
 
-pub fn Tally.is_neglected(self) -> Bool { @missed > @taken }
+// What a learner has a habit for, in the order that they're listed.
+pub table Skill    | label: Str {
+  previous_heading | "Previous heading"
+  next_heading     | "Next heading"
+  previous_link    | "Previous link"
+  next_link        | "Next link"
+  previous_field   | "Previous field"
+  next_field       | "Next field"
+}
+
+table skill_of(move: Move) -> Skill? {
+  :previous_item or :next_item => none
+  :previous_heading            => :previous_heading
+  :next_heading                => :next_heading
+  :previous_link               => :previous_link
+  :next_link                   => :next_link
+  :previous_field              => :previous_field
+  :next_field                  => :next_field
+}
+
+// The sum of the tallies of one skill's jumps.
+pub data Total { skill: Skill, taken: Int, missed: Int }
+
+pub fn Total.is_neglected(self) -> Bool { @missed > @taken }
 
 pub const jumps: List<Move> = Move.all.filter(move => move.is_jump())
 
@@ -113,16 +136,16 @@ fn tally_of(page: PretendPage, route: [JudgedMove], jump: Move) -> Tally {
   }
 }
 
-// Adds up the tallies of several routes, into one for each jump.
-pub fn total(tallies: [Tally]) -> List<Tally> {
-  claim result.map(sum => sum.jump) == jumps
+// Adds up the tallies of several routes, into a total for each skill.
+pub fn total(tallies: [Tally]) -> List<Total> {
+  claim result.map(sum => sum.skill) == Skill.all
   claim every sum in result {
-    sum.taken == times_taken(tallies, sum.jump) and sum.missed == times_missed(tallies, sum.jump)
+    sum.taken == times_taken(tallies, sum.skill) and sum.missed == times_missed(tallies, sum.skill)
   }
 
-  jumps.map(jump => {
-    own = tallies.filter(tally => tally.jump == jump)
-    Tally { jump, taken: own.sum(it => it.taken), missed: own.sum(it => it.missed) }
+  Skill.all.map(skill => {
+    own = tallies.filter(tally => skill_of(tally.jump) == skill)
+    Total { skill, taken: own.sum(it => it.taken), missed: own.sum(it => it.missed) }
   })
 }
 
@@ -198,10 +221,22 @@ spec fn is_true_tally(page: PretendPage, route: [JudgedMove], tally: Tally) -> B
     and tally.missed == positions.count(end => was_missed(page, route, tally.jump, end))
 }
 
-pub spec fn times_taken(tallies: [Tally], jump: Move) -> Int {
-  tallies.sum(tally => if tally.jump == jump { tally.taken } else { 0 })
+// This goes by what a jump does, and not by `skill_of`, so that a slip there is caught too.
+spec fn counts_towards(jump: Move, skill: Skill) -> Bool {
+  (jump.is_forward, jump.seeks) == match skill {
+    :previous_heading => (false, some(Kind.heading))
+    :next_heading => (true, some(Kind.heading))
+    :previous_link => (false, some(Kind.link))
+    :next_link => (true, some(Kind.link))
+    :previous_field => (false, some(Kind.field))
+    :next_field => (true, some(Kind.field))
+  }
 }
 
-pub spec fn times_missed(tallies: [Tally], jump: Move) -> Int {
-  tallies.sum(tally => if tally.jump == jump { tally.missed } else { 0 })
+pub spec fn times_taken(tallies: [Tally], skill: Skill) -> Int {
+  tallies.sum(tally => if counts_towards(tally.jump, skill) { tally.taken } else { 0 })
+}
+
+pub spec fn times_missed(tallies: [Tally], skill: Skill) -> Int {
+  tallies.sum(tally => if counts_towards(tally.jump, skill) { tally.missed } else { 0 })
 }

@@ -55,6 +55,8 @@ test "a jump is neglected if it's missed more often than it's taken" {
     Tally { jump: :next_link, taken: 1, missed: 1 },
     Tally { jump: :next_link, taken: 1, missed: 2 },
   )
-  expect twice.is_neglected() and not once.is_neglected()
-  expect summary(total([once, twice])) == ["next_link +2 -3"]
+  expect total([twice]).any(it => it.is_neglected())
+    and not total([once]).any(it => it.is_neglected())
+  expect total([once, twice]).filter(it => it.taken + it.missed > 0)
+    == [Total { skill: :next_link, taken: 2, missed: 3 }]
 }

@@ -4,7 +4,7 @@ import server/backend { User }
 import ../share/recent { recent_attempts }
 import ./access
 import ./attempt { Attempt, Outcome }
-import ./habits { Tally }
+import ./habits { Skill, Total }
 import ./state { State }
 
 // An attempt in a few figures. `fewest` is the shortest route's length, so it's withheld until the
@@ -16,7 +16,7 @@ pub data Offer { key id: Text, title: Text, instructions: Text, is_under_way: Bo
 
 pub type Standing = neglected | used | not_needed
 
-// `jump` is the move's label.
+// `jump` is the skill's label.
 pub data Habit { jump: Text, standing: Standing, taken: Int, missed: Int }
 
 pub Habit is fields.Fields
@@ -62,28 +62,28 @@ pub fn habits_of(db: State, user: User, learner_id: Str) -> List<Habit> {
 
 fn habits_from(outcomes: [Outcome]) -> List<Habit> {
   spec tallies = outcomes.flat_map(outcome => outcome.tallies)
-  claim result.size == habits.jumps.size
-  claim every i, jump in habits.jumps {
-    result[i].jump == jump.label
-      and result[i].taken == habits.times_taken(tallies, jump)
-      and result[i].missed == habits.times_missed(tallies, jump)
+  claim result.size == Skill.all.size
+  claim every i, skill in Skill.all {
+    result[i].jump == skill.label
+      and result[i].taken == habits.times_taken(tallies, skill)
+      and result[i].missed == habits.times_missed(tallies, skill)
   }
 
   claim every habit in result {
     (habit.standing is :neglected) == (habit.missed > habit.taken)
   }
 
-  habits.total(outcomes.flat_map(outcome => outcome.tallies)).map(tally => Habit {
-    jump: tally.jump.label,
-    standing: standing_of(tally),
-    taken: tally.taken,
-    missed: tally.missed,
+  habits.total(outcomes.flat_map(outcome => outcome.tallies)).map(total => Habit {
+    jump: total.skill.label,
+    standing: standing_of(total),
+    taken: total.taken,
+    missed: total.missed,
   })
 }
 
-fn standing_of(tally: Tally) -> Standing {
-  if tally.is_neglected() { return :neglected }
-  if tally.taken > 0 { :used } else { :not_needed }
+fn standing_of(total: Total) -> Standing {
+  if total.is_neglected() { return :neglected }
+  if total.taken > 0 { :used } else { :not_needed }
 }
 
 pub fn score_of(tried: Attempt) -> Score {
