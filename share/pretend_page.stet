@@ -28,6 +28,12 @@ pub data Jumps {
   links: Bool = true,
   fields: Bool = true,
   wrap: Bool = false,
+  level_1: Bool = false,
+  level_2: Bool = false,
+  level_3: Bool = false,
+  level_4: Bool = false,
+  level_5: Bool = false,
+  level_6: Bool = false,
 }
 
 pub data PretendPage { items: List<Item>, target: Position, jumps: Jumps }

@@ -12,6 +12,15 @@ pub fn page_of(letters: Str, target: Position, jumps: Jumps = Jumps {}) -> Prete
   PretendPage { items, target, jumps }
 }
 
+pub const all_levels = Jumps {
+  level_1: true,
+  level_2: true,
+  level_3: true,
+  level_4: true,
+  level_5: true,
+  level_6: true,
+}
+
 pub type DrawnItem = plain(Kind) | heading_at(Level)
 
 fn DrawnItem.letter(self) -> Text {
@@ -33,6 +42,15 @@ pub fn DrawnPage.page(self) -> PretendPage {
   before = @before[..min(@before.size, 70)]
   items = before + [@target] + @after[..min(@after.size, 70)]
   page_of(items.map(item => item.letter()).join(""), before.size + 1, jumps: @jumps)
+}
+
+pub fn DrawnPage.with_levels_off(self) -> PretendPage {
+  Jumps { headings, links, fields, wrap, .. } = @jumps
+  PretendPage { ..@page(), jumps: Jumps { headings, links, fields, wrap } }
+}
+
+pub fn without_levels(page: PretendPage) -> PretendPage {
+  PretendPage { ..page, items: page.items.map(item => Item { ..item, level: none }) }
 }
 
 expect page_of("hlft", 2).target_item().spoken() == "Link: l2."

@@ -10,9 +10,10 @@ pub fn route(page: PretendPage) -> List<Move> {
 
   // It never tells a learner to press a button that was switched off.
   claim every move in result {
-    (page.jumps.headings or move.seeks != :heading)
+    (page.jumps.headings or move is not (:next_heading | :previous_heading))
       and (page.jumps.links or move.seeks != :link)
       and (page.jumps.fields or move.seeks != :field)
+      and if move.level is some(level) { moves.has_level_on(page.jumps, level) }
   }
 
   // `no_route_is_shorter` rests on this.
@@ -96,8 +97,12 @@ fn lower_all(page: PretendPage, edit left: List<Distance>) -> Bool {
 // Of two moves that are equally good, the later one here is suggested. Going by headings is the
 // habit most worth learning, and makes a route easy to remember.
 const least_preferred_first: List<Move> = [
-  :previous_item, :previous_link, :previous_field, :previous_heading,
-  :next_item, :next_link, :next_field, :next_heading,
+  :previous_item, :previous_link, :previous_field,
+  :previous_level_6, :previous_level_5, :previous_level_4,
+  :previous_level_3, :previous_level_2, :previous_level_1, :previous_heading,
+  :next_item, :next_link, :next_field,
+  :next_level_6, :next_level_5, :next_level_4,
+  :next_level_3, :next_level_2, :next_level_1, :next_heading,
 ]
 
 // The offered move that lands nearest the target.

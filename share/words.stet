@@ -11,10 +11,15 @@ pub fn listed(words: [Text]) -> Text {
 }
 
 pub fn jumps_offered(jumps: Jumps) -> Text {
-  kinds = moves.offered(jumps).filter(it => it.is_forward).filter_map(it => it.seeks)
+  kinds = moves.offered(jumps).filter(it => it.is_forward).filter_map(sought_by)
   if kinds.is_empty() { return "No jumps, only item by item." }
   ending = if jumps.wrap { "wrap around" } else { "stop at" }
-  "Jumps by {listed(kinds.map(kind => Text(kind.name)))}, which {ending} the ends of the page."
+  "Jumps by {listed(kinds)}, which {ending} the ends of the page."
+}
+
+fn sought_by(move: Move) -> Text? {
+  kind = try move.seeks
+  if move.level is some(level) { "{kind.name} level {level}" } else { Text(kind.name) }
 }
 
 pub fn place(page: PretendPage, position: Position) -> Text {
@@ -29,7 +34,9 @@ pub fn directions(page: PretendPage, route: [Move]) -> List<Text> {
     run += 1
     if route.get(index + 1) == move { continue }
 
-    sentences.push("{move.label}{repeats(run)}, to {place(page, position)}.")
+    // Without a pause, "level 2 3 times" could be heard as one number.
+    pause = if move.level is not none and run > 1 { "," } else { "" }
+    sentences.push("{move.label}{pause}{repeats(run)}, to {place(page, position)}.")
     run = 0
   }
 

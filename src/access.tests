@@ -3,7 +3,7 @@ import server/access_test { Customer }
 import server/scenarios { Reply, TestClient, anonymous, checkpoint }
 import server/two_worlds
 import ../share/moves { Move }
-import ../share/pretend_page { Jumps }
+import ../share/pretend_page { all_levels }
 import ./account { joined, mailed_code, signed_in }
 import ./exercises { Details, as_seen, library, publish }
 import ./main { play }
@@ -162,7 +162,7 @@ fn write_exercises(tutor: TestClient) -> Text {
   id = publish(tutor, library)
   _ = tutor.send(Server.exercises.update(id, Edit.of(library, Details {
     ..library,
-    jumps: Jumps {},
+    jumps: all_levels,
   })))
 
   spare = tutor.send(Server.exercises.duplicate(id))

@@ -2,7 +2,7 @@
 //
 // A jump is a *shortcut* where it starts a shortest route to the target, and neither step does.
 import ../share/moves { Move, landing, position_after }
-import ../share/pretend_page { Kind, Position, PretendPage, max_items, top }
+import ../share/pretend_page { Position, PretendPage, max_items, top }
 import ../share/shortest { Distance, gets_closer }
 
 pub type Verdict = took_shortcut | missed_shortcut(Move) | neither
@@ -13,14 +13,16 @@ pub data JudgedMove { start: Position, move: Move, verdict: Verdict }
 // How many of one jump's shortcuts were taken, and how many were missed.
 pub data Tally { jump: Move, taken: Int, missed: Int }
 
-// What a learner has a habit for, in the order that they're listed.
-pub table Skill    | label: Str {
-  previous_heading | "Previous heading"
-  next_heading     | "Next heading"
-  previous_link    | "Previous link"
-  next_link        | "Next link"
-  previous_field   | "Previous field"
-  next_field       | "Next field"
+// What a learner has a habit for, in the order that they're listed. All the levels share two.
+pub table Skill     | label: Str {
+  previous_heading  | "Previous heading"
+  next_heading      | "Next heading"
+  previous_by_level | "Previous heading by level"
+  next_by_level     | "Next heading by level"
+  previous_link     | "Previous link"
+  next_link         | "Next link"
+  previous_field    | "Previous field"
+  next_field        | "Next field"
 }
 
 table skill_of(move: Move) -> Skill? {
@@ -31,6 +33,18 @@ table skill_of(move: Move) -> Skill? {
   :next_link                   => :next_link
   :previous_field              => :previous_field
   :next_field                  => :next_field
+  :previous_level_1            => :previous_by_level
+  :next_level_1                => :next_by_level
+  :previous_level_2            => :previous_by_level
+  :next_level_2                => :next_by_level
+  :previous_level_3            => :previous_by_level
+  :next_level_3                => :next_by_level
+  :previous_level_4            => :previous_by_level
+  :next_level_4                => :next_by_level
+  :previous_level_5            => :previous_by_level
+  :next_level_5                => :next_by_level
+  :previous_level_6            => :previous_by_level
+  :next_level_6                => :next_by_level
 }
 
 // The sum of the tallies of one skill's jumps.
@@ -221,15 +235,17 @@ spec fn is_true_tally(page: PretendPage, route: [JudgedMove], tally: Tally) -> B
     and tally.missed == positions.count(end => was_missed(page, route, tally.jump, end))
 }
 
-// This goes by what a jump does, and not by `skill_of`, so that a slip there is caught too.
+// This doesn't go by `skill_of`, so that a slip there is caught too.
 spec fn counts_towards(jump: Move, skill: Skill) -> Bool {
-  (jump.is_forward, jump.seeks) == match skill {
-    :previous_heading => (false, some(Kind.heading))
-    :next_heading => (true, some(Kind.heading))
-    :previous_link => (false, some(Kind.link))
-    :next_link => (true, some(Kind.link))
-    :previous_field => (false, some(Kind.field))
-    :next_field => (true, some(Kind.field))
+  match skill {
+    :previous_heading => jump is :previous_heading
+    :next_heading => jump is :next_heading
+    :previous_by_level => jump.level is not none and not jump.is_forward
+    :next_by_level => jump.level is not none and jump.is_forward
+    :previous_link => jump is :previous_link
+    :next_link => jump is :next_link
+    :previous_field => jump is :previous_field
+    :next_field => jump is :next_field
   }
 }
 

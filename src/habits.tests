@@ -33,6 +33,32 @@ test "a jump that's switched off isn't missed" {
   expect summary(of_route(page, List.filled(4, Move.next_item))).is_empty()
 }
 
+test "a jump by level doesn't count as taking Next heading, even if both land on the same item" {
+  page = page_of("ttt2", 4, jumps: Jumps { level_2: true })
+  expect summary(of_route(page, [:next_level_2])) == ["next_level_2 +1 -0"]
+  expect summary(of_route(page, [:next_item, :next_level_2]))
+    == ["next_heading +0 -1", "next_level_2 +1 -0"]
+}
+
+test "all the levels add up into one habit for each direction" {
+  tallies = jumps
+    .filter(it => it.level is not none)
+    .map(jump => Tally { jump, taken: if jump.is_forward { 1 } else { 2 }, missed: 3 })
+  expect total(tallies).filter(it => it.taken + it.missed > 0) == [
+    Total { skill: :previous_by_level, taken: 12, missed: 18 },
+    Total { skill: :next_by_level, taken: 6, missed: 18 },
+  ]
+}
+
+test "with all levels off, giving headings levels changes no tally" (
+  drawn: DrawnPage,
+  presses: List<Move>,
+) {
+  page = drawn.with_levels_off()
+  route = presses.filter(move => move.is_offered(page.jumps))
+  expect of_route(page, route) == of_route(pretend_page.without_levels(page), route)
+}
+
 test "no shortest route misses anything, whichever way it breaks ties" (
   drawn: DrawnPage,
   picks: List<u8>,

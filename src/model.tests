@@ -3,9 +3,11 @@
 import calls { Edit }
 import server/scenarios { TestClient, kill }
 import ../share/moves { Move }
-import ../share/pretend_page { Jumps, Kind }
+import ../share/pretend_page { DrawnItem, Jumps }
+import ../share/shortest
 import ./account { joined, signed_in }
 import ./exercises { Details, as_seen, publish }
+import ./habits
 import ./main { play }
 import ./people { id_of }
 import ./practice
@@ -14,16 +16,23 @@ import ./reports
 
 // ## The model
 
-type Kinds = List<Kind> where it.size <= 6
+type Kinds = List<DrawnItem> where it.size <= 6
 
-data Page { before: Kinds, target: Kind, after: Kinds, jumps: Jumps }
+data Page { before: Kinds, target: DrawnItem, after: Kinds, jumps: Jumps }
 
-fn Page.kinds(self) -> List<Kind> { @before + [@target] + @after }
+// These are as a tutor writes them, such as "link" or "heading 2".
+fn Page.kinds(self) -> List<Text> {
+  (@before + [@target] + @after).map(item => match item {
+    :plain(kind) => Text(kind.name)
+    :heading_at(level) => "heading {level}"
+  })
+}
+
 fn Page.goal(self) -> Int { @before.size + 1 }
 
 fn Page.details(self) -> Details {
   kinds = @kinds()
-  lines = List.filled_by(kinds.size, index => "{kinds[index].name}: {index + 1}")
+  lines = List.filled_by(kinds.size, index => "{kinds[index]}: {index + 1}")
   Details { title: "Model", lines: lines.join("\n"), target: lines[@goal() - 1], jumps: @jumps }
 }
 
@@ -31,13 +40,21 @@ fn Page.allows(self, move: Move) -> Bool {
   (@jumps.headings or not move.name.ends_with("heading"))
     and (@jumps.links or not move.name.ends_with("link"))
     and (@jumps.fields or not move.name.ends_with("field"))
+    and (@jumps.level_1 or not move.name.ends_with("1"))
+    and (@jumps.level_2 or not move.name.ends_with("2"))
+    and (@jumps.level_3 or not move.name.ends_with("3"))
+    and (@jumps.level_4 or not move.name.ends_with("4"))
+    and (@jumps.level_5 or not move.name.ends_with("5"))
+    and (@jumps.level_6 or not move.name.ends_with("6"))
 }
 
 fn Page.land(self, start: Int, move: Move) -> Int {
   (is_step, is_next) = (move.name.ends_with("item"), move.name.starts_with("next"))
   var stops = List<Int>()
   for index, kind in @kinds() {
-    if is_step or move.name.ends_with(kind.name) { stops.push(index + 1) }
+    (word, level) = kind.cut(' ')
+    is_of_level = level is some(digit) and move.name.ends_with("level_{digit}")
+    if is_step or move.name.ends_with(word) or is_of_level { stops.push(index + 1) }
   }
 
   if not is_next { stops.reverse() }
@@ -74,8 +91,25 @@ data Try {
 }
 
 const suggested_first: List<Move> = [
-  :next_heading, :next_field, :next_link, :previous_heading, :previous_field, :previous_link,
+  :next_heading,
+  :next_level_1, :next_level_2, :next_level_3,
+  :next_level_4, :next_level_5, :next_level_6,
+  :next_field, :next_link,
+  :previous_heading,
+  :previous_level_1, :previous_level_2, :previous_level_3,
+  :previous_level_4, :previous_level_5, :previous_level_6,
+  :previous_field, :previous_link,
 ]
+
+const habit_names: List<Text> = [
+  "Previous heading", "Next heading", "Previous heading by level", "Next heading by level",
+  "Previous link", "Next link", "Previous field", "Next field",
+]
+
+fn habit_name(jump: Move) -> Text {
+  if not jump.name.contains("level") { return jump.label }
+  if jump.name.starts_with("next") { "Next heading by level" } else { "Previous heading by level" }
+}
 
 fn Try.press(edit self, move: Move) {
   start = @stops.last() else 0
@@ -98,6 +132,31 @@ fn Try.score(self) -> Score {
   if not @has_ended { return :under_way }
   if @stops.last() != @page.goal() { return :gave_up(@stops.size) }
   :reached(@stops.size, @page.distance(0))
+}
+
+fn Try.times_taken(self, habit: Str) -> Int { @taken.count(cut => habit_name(cut.0) == habit) }
+
+fn Try.times_missed(self, habit: Str) -> Int {
+  @passed.count(cut => habit_name(cut.0) == habit and not @taken.has(cut))
+}
+
+// ## Comparing it with the rules
+
+// A scene is slow, and its few moves are often switched off. This tries many more routes.
+test "routes and habits agree with a plain model" (page: Page, presses: List<Move>) {
+  real = exercises.content_of(page.details()).page
+  var tried = Try { page }, route = List<Move>()
+  for move in presses.filter(it => page.allows(it)) {
+    if tried.has_ended { break }
+    tried.press(move)
+    route.push(move)
+  }
+
+  expect moves.stops(real, route).map(stop => Int(stop)) == tried.stops
+  expect shortest.route(real).size == page.distance(0)
+  expect habits.total(habits.of_route(real, route))
+      .map(it => (Text(it.skill.label), it.taken, it.missed))
+    == habit_names.map(name => (copy name, tried.times_taken(name), tried.times_missed(name)))
 }
 
 // ## Comparing it with the server
@@ -200,12 +259,12 @@ fn Learner.compare_reports(self, tutor: TestClient) {
 
   // There are too few actions to fill the 20 places, which progress.tests does.
   counted = @tries.filter(it => it.has_ended and it.taken.size + it.passed.size > 0)
-  for jump in suggested_first {
-    taken = counted.sum(it => it.taken.count(cut => cut.0 == jump))
-    missed = counted.sum(it => it.passed.count(cut => cut.0 == jump and not it.taken.has(cut)))
-    expect record.habits.first_where(it => it.jump == jump.label) is some(habit)
-      and (habit.taken, habit.missed, habit.standing is :neglected)
-        == (taken, missed, missed > taken)
+  expect record.habits.map(it => it.jump) == habit_names
+  for habit in record.habits {
+    taken = counted.sum(it => it.times_taken(habit.jump))
+    missed = counted.sum(it => it.times_missed(habit.jump))
+    expect (habit.taken, habit.missed, habit.standing is :neglected)
+      == (taken, missed, missed > taken)
   }
 
   for index, tried in @tries {

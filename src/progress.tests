@@ -65,6 +65,8 @@ test "a learner's progress has their habits, and their attempts newest first"
     expect rows_of(tab.texts(css(".habits td")), 4) == [
       "Previous heading | Not needed yet | 0 | 0",
       "Next heading | Neglected | 1 | 2",
+      "Previous heading by level | Not needed yet | 0 | 0",
+      "Next heading by level | Not needed yet | 0 | 0",
       "Previous link | Not needed yet | 0 | 0",
       "Next link | In use | 3 | 2",
       "Previous field | Not needed yet | 0 | 0",

@@ -14,6 +14,7 @@ table keys_for(move: Move) -> Str {
   :next_link        => "k"
   :previous_field   => "shift+f"
   :next_field       => "f"
+  else              => ""
 }
 
 fn commands(jumps: Jumps) -> List<Command<Move>> {
