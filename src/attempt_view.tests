@@ -7,13 +7,13 @@ import ./main { play }
 import ./practice { walk }
 
 // Returns Ann, and a tab in which she's at the top of this exercise.
-fn ann_practicing(details: Details) -> (TestClient, BrowserTab) {
+pub fn ann_practicing(details: Details) -> (TestClient, BrowserTab) {
   ann = joined("ann")
   tab = ann.open_tab("/attempts/{walk(ann, publish(signed_in("admin"), details), [])}")
   (ann, tab)
 }
 
-fn speech(tab: BrowserTab) -> List<Text> { tab.texts(css(".speech[role=status] p")) }
+pub fn speech(tab: BrowserTab) -> List<Text> { tab.texts(css(".speech[role=status] p")) }
 
 test "each press says where it landed, and leaves the focus on its button"
     with scenarios, test_tabs {

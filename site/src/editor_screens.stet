@@ -154,6 +154,12 @@ view JumpFields(edit jumps: Draft<Jumps>) {
     <label><input type="checkbox" checked={edit @jumps.headings}/>"By heading"</label>
     <label><input type="checkbox" checked={edit @jumps.links}/>"By link"</label>
     <label><input type="checkbox" checked={edit @jumps.fields}/>"By field"</label>
+    <label><input type="checkbox" checked={edit @jumps.level_1}/>"By heading level 1"</label>
+    <label><input type="checkbox" checked={edit @jumps.level_2}/>"By heading level 2"</label>
+    <label><input type="checkbox" checked={edit @jumps.level_3}/>"By heading level 3"</label>
+    <label><input type="checkbox" checked={edit @jumps.level_4}/>"By heading level 4"</label>
+    <label><input type="checkbox" checked={edit @jumps.level_5}/>"By heading level 5"</label>
+    <label><input type="checkbox" checked={edit @jumps.level_6}/>"By heading level 6"</label>
     <label>
       <input type="checkbox" checked={edit @jumps.wrap}/>"Jumps wrap around the ends of the page"
     </label>
