@@ -48,7 +48,7 @@ h1, h2, h3, p, li { overflow-wrap: anywhere }
 .speech .said { color: #ffe066; font-size: clamp(1.35rem, 4vw, 1.9rem); font-weight: 700; line-height: 1.2 }
 
 .pad { display: grid; grid-template-columns: 1fr 1fr; gap: 0.6rem }
-.pad > button { justify-content: start; height: auto; min-height: 3.4rem; border: 2px solid var(--primary-text); background: var(--card); font-weight: 600; line-height: 1.15; text-align: start; white-space: normal }
+.pad > button { justify-content: start; height: auto; min-height: 3.4rem; padding-block: 0.35rem; border: 2px solid var(--primary-text); background: var(--card); font-weight: 600; line-height: 1.15; text-align: start; white-space: normal }
 .pad > button:hover { background: var(--accent) }
 .pad .keys { margin-inline-start: auto; white-space: nowrap }
 

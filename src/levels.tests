@@ -80,6 +80,54 @@ test "a learner who stops at every heading neglects the jump by level" with scen
   })
 }
 
+test "a level's digit jumps to it, and all levels count as one habit" with scenarios, test_tabs {
+  play(() => {
+    (learner, tab) = ann_practicing(news)
+    for key in ["3", "2", "2", "down"] { tab.press_in("Next item", key) }
+    expect tab.texts(css("h1")) == ["Target reached in 4 moves. No route is shorter!"]
+    expect tab.texts(css(".trail li")) == [
+      "Next heading level 3. Heading level 3: Bridge reopens.",
+      "Next heading level 2. Heading level 2: Sport.",
+      "Next heading level 2. Heading level 2: Weather.",
+      "Next item. Text: Rain by noon.",
+    ]
+    expect habits_met(learner) == ["Next heading by level | In use | 3 | 0"]
+  })
+}
+
+test "a level that the page lacks counts, one that's off doesn't, and Shift goes back"
+    with scenarios, test_tabs {
+  play(() => {
+    (ann, tab) = ann_practicing(news_with(Jumps { ..news.jumps, level_5: true }))
+    expect buttons(tab).size == 10
+    tab.click("Next heading level 5")
+    for key in ["1", "shift+1", "ctrl+2", "alt+2"] { tab.press(key) }
+    expect ann.send(Server.practice.press(1, 1, :next_level_1)) fails e
+      and e.message == "Next heading level 1 is switched off in this exercise."
+    expect speech(tab) == ["No next heading level 5. Still at the top of the page.", "1 move."]
+    expect not tab.has_text(css("body"), "switched off")
+
+    // On the tab's keyboard, Shift+2 types @.
+    for key in ["2", "2", "shift+2"] { tab.press(key) }
+    expect speech(tab) == ["Heading level 2: Town.", "4 moves."]
+  })
+}
+
+test "the help lists a level's keys, and holding one down is one move" with scenarios, test_tabs {
+  play(() => {
+    (_, tab) = ann_practicing(news_with(Jumps { ..news.jumps, headings: false, level_2: false }))
+    tab.click("Keys for the moves")
+    expect tab.texts(css("details dt")) == buttons(tab)
+    expect tab.texts(css("details dd"))[2..] == ["Shift 3", "3"]
+
+    tab.focus("Next item")
+    tab.key_down("3")
+    for _ in 0..2 { tab.key_repeat("3") }
+    tab.key_up("3")
+    expect speech(tab) == ["Heading level 3: Bridge reopens.", "1 move."]
+  })
+}
+
 test "a jump by level wraps, and has its own habit even where Previous heading is suggested"
     with scenarios, test_tabs {
   play(() => {

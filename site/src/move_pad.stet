@@ -4,7 +4,7 @@ import widgets/shortcuts { Command }
 import ../../share/moves { Move }
 import ../../share/pretend_page { Jumps }
 
-// These are NVDA's keys for the same moves.
+// These are NVDA's keys for the same moves. The levels' keys are in `level_jump_for`.
 table keys_for(move: Move) -> Str {
   :previous_item    => "up"
   :next_item        => "down"
@@ -18,7 +18,21 @@ table keys_for(move: Move) -> Str {
 }
 
 fn commands(jumps: Jumps) -> List<Command<Move>> {
-  moves.offered(jumps).map(move => Command { id: move, label: move.label, keys: keys_for(move) })
+  moves.offered(jumps)
+    .filter(move => move.level is none)
+    .map(move => Command { id: move, label: move.label, keys: keys_for(move) })
+}
+
+fn level_jumps(jumps: Jumps) -> List<Move> {
+  moves.offered(jumps).filter(move => move.level is not none)
+}
+
+// A level's digit goes forward, and Shift with that key goes back. A Command knows a key by what it
+// types, which for these depends on the keyboard, so this goes by the key's place if it can.
+fn level_jump_for(key: KeyEvent, jumps: Jumps) -> Move? {
+  if key.ctrl or key.alt or key.meta { return none }
+  digit = try (key.code.strip_prefix("Digit") else key.key).to_int()
+  level_jumps(jumps).first_where(move => move.level == digit and move.is_forward != key.shift)
 }
 
 // The keys only work while the focus is in here, so that a stray letter elsewhere costs no move.
@@ -30,9 +44,9 @@ pub view MovePad(jumps: Jumps, on.move: Move) {
     role="group"
     aria-label="Moves"
     on.keydown={
-      if @listener.press(event, commands(jumps)) is some(move) and not event.repeat {
-        on.move(move)
-      }
+      move = level_jump_for(event, jumps) else @listener.press(event, commands(jumps)) else return
+      event.prevent_default()
+      if not event.repeat { on.move(move) }
     }
   >
     for move in moves.offered(jumps) key move {
@@ -40,11 +54,23 @@ pub view MovePad(jumps: Jumps, on.move: Move) {
         <Arrow move={move}/>
         {move.label}
         <span class="keys wide-only" aria-hidden="true">
-          <shortcuts.KeyCaps keys={keys_for(move)}/>
+          <MoveKeys move={move}/>
         </span>
       </button>
     }
   </div>
+}
+
+// The widgets have no way to name Shift with a digit, so a level's keys only borrow their look.
+view MoveKeys(move: Move) {
+  if move.level is some(level) {
+    <kbd class="shortcut">
+      if not move.is_forward { <kbd>"Shift"</kbd>" " }
+      <kbd>"{level}"</kbd>
+    </kbd>
+  } else {
+    <shortcuts.KeyCaps keys={keys_for(move)}/>
+  }
 }
 
 view Arrow(move: Move) {
@@ -63,5 +89,12 @@ pub view KeyHelp(jumps: Jumps) {
       "These work while the focus is on a move's button. Switch your screen reader to its focus mode first, or it will use them itself."
     </p>
     <shortcuts.Sheet commands={commands(jumps)}/>
+    if not level_jumps(jumps).is_empty() {
+      <dl class="shortcuts">
+        for move in level_jumps(jumps) key move {
+          <div><dt>{move.label}</dt><dd><MoveKeys move={move}/></dd></div>
+        }
+      </dl>
+    }
   </details>
 }
