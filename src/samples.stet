@@ -1,8 +1,8 @@
-// Five exercises that a tutor can start from, each of which teaches one more idea.
+// Six exercises that a tutor can start from, each of which teaches one more idea.
 import ../share/pretend_page { Jumps }
 import ./exercises { Details }
 
-pub const all: List<Details> = [library, ferry, pharmacy, recipe, shop]
+pub const all: List<Details> = [library, ferry, pharmacy, recipe, shop, newspaper]
 
 const library = Details {
   title: "The town library",
@@ -129,4 +129,34 @@ const shop = Details {
     """,
   target: "link: Returns",
   jumps: Jumps { wrap: true },
+}
+
+const newspaper = Details {
+  title: "The morning paper",
+  instructions: "Find the story about swimming. Sections have level 2 headings and stories have level 3, so skim the sections first.",
+  lines: """
+    link: Home
+    link: Subscribe
+    heading 1: The Valley Post
+    heading 2: Town
+    heading 3: The old bridge reopens
+    text: Buses cross it again from Monday.
+    heading 3: A new roof for the market
+    heading 3: The school fair raises a record sum
+    heading 2: Business
+    heading 3: The bakery opens a second shop
+    heading 3: Wool prices rise
+    heading 2: Sport
+    text: All of the weekend's results.
+    heading 3: Rovers win the cup
+    text: They scored twice in the last ten minutes.
+    text: The parade is on Friday.
+    heading 3: Three medals for our swimmers
+    heading 3: The tandem club seeks pilots
+    heading 3: Goalball trials begin
+    heading 2: Weather
+    text: Rain by noon, and clear by evening.
+    """,
+  target: "heading 3: Three medals for our swimmers",
+  jumps: Jumps { fields: false, level_2: true, level_3: true },
 }

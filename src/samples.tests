@@ -14,12 +14,19 @@ test "each sample's shortest route shows the idea that it's there to teach" {
   expect solved(pharmacy) == "Next field, Next field, Next field"
   expect solved(recipe) == "Next field, Previous heading, Previous item"
   expect solved(shop) == "Previous link, Previous link"
+  expect solved(newspaper)
+    == "Next heading level 2, Next heading level 2, Next heading level 2, Next heading, Next heading"
+}
+
+test "the newspaper's shortest route needs a jump by level" {
+  page = exercises.content_of(Details { ..newspaper, jumps: Jumps {} }).page
+  expect shortest.route(page).size == 11
 }
 
 test "a tutor loads the samples once, and learners get them in order" with scenarios, test_tabs {
   play(() => {
     tutor = signed_in("admin")
-    tutor.open_tab("/exercises").click("Publish five sample exercises")
+    tutor.open_tab("/exercises").click("Publish six sample exercises")
     tutor.send(Server.exercises.add_samples())
     expect joined("ann").open_tab("/").texts(css("h3")) == [
       "The town library",
@@ -27,6 +34,7 @@ test "a tutor loads the samples once, and learners get them in order" with scena
       "A prescription refill",
       "Lentil soup",
       "Returning a radio",
+      "The morning paper",
     ]
   })
 }

@@ -38,7 +38,7 @@ view ExercisesScreen() at "/exercises" in Shell {
           Window.focus("heading")
         }
       >
-        "Publish five sample exercises"
+        "Publish six sample exercises"
       </button>
     </div>
   }
