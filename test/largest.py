@@ -3,16 +3,17 @@
 from built_server import call, serving
 
 
-def play():
+def play(heading, jump, levels):
     call("account/sign_in", email="admin@example.com", password="a-long-password")
 
     # The way to item 80 is to jump to the end and walk back, which is the slowest kind to find.
-    lines = [f"{'heading' if n == 150 else 'text'}: {n:03}{'語' * 197}" for n in range(1, 151)]
+    lines = [f"{heading if n == 150 else 'text'}: {n:03}{'語' * 197}" for n in range(1, 151)]
     jumps = {"headings": True, "links": True, "fields": True, "wrap": True}
+    jumps |= {f"level_{level}": True for level in levels}
     details = {"title": "Largest", "lines": "\n".join(lines), "target": lines[79], "jumps": jumps}
     number = call("practice/start", exercise_id=call("exercises/add", details=details))
 
-    route = ["next_heading"] * 930 + ["previous_item"] * 70
+    route = [jump] * 930 + ["previous_item"] * 70
     for done, move in enumerate(route):
         call("practice/press", number=number, moves_seen=done, move=move)
 
@@ -23,4 +24,5 @@ def play():
 
 
 with serving(ADMIN_EMAIL="admin@example.com", ADMIN_PASSWORD="a-long-password"):
-    play()
+    play("heading", "next_heading", levels=[])
+    play("heading 6", "next_level_6", levels=range(1, 7))
