@@ -226,6 +226,8 @@ spec fn was_missed(page: PretendPage, route: [JudgedMove], jump: Move, end: Posi
 }
 
 spec fn lands_on(page: PretendPage, start: Position, jump: Move, end: Position) -> Bool {
+  opaque
+
   start <= page.items.size and landing(page, start, jump) == end
 }
 

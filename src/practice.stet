@@ -41,12 +41,9 @@ export mutation start(user: User, edit db: State, edit tx: Tx, exercise_id: Text
     )
   }
 
-  db.attempts.insert((user.id, number), Private(user.id, Attempt {
-    exercise_id,
-    content,
-    started: tx.now,
-  }))
-
+  fresh = Attempt { exercise_id, content, started: tx.now }
+  prove fresh.has_true_outcome() and not fresh.overran_target()
+  db.attempts.insert((user.id, number), Private(user.id, fresh))
   number
 }
 
