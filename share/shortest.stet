@@ -16,6 +16,9 @@ pub fn route(page: PretendPage) -> List<Move> {
       and if move.level is some(level) { moves.has_level_on(page.jumps, level) }
   }
 
+  // It makes the suggested move at each step, and stops when it first gets there.
+  claim follows_suggestions(page, result)
+
   // `no_route_is_shorter` rests on this.
   claim result.size <= distances(page)[top]
 
@@ -25,6 +28,7 @@ pub fn route(page: PretendPage) -> List<Move> {
     invariant position == position_after(page, taken)
     invariant taken.size + left[position] <= left[top]
     invariant every move in taken { move.is_offered(page.jumps) }
+    invariant follows_suggestions(page, taken)
     decreases left[position]
 
     move = best_move(page, left, position)
@@ -115,6 +119,10 @@ pub fn best_move(page: PretendPage, left: [Distance], position: Position) -> Mov
     }
   }
 
+  claim every other: Move {
+    if ties_with(page, left, position, result, other) { preference(result) <= preference(other) }
+  }
+
   var best = Move.next_item
   for done, move in least_preferred_first {
     invariant best.is_offered(page.jumps)
@@ -124,6 +132,12 @@ pub fn best_move(page: PretendPage, left: [Distance], position: Position) -> Mov
       }
     }
 
+    invariant best is :next_item or least_preferred_first[..done].has(best)
+    invariant every other in least_preferred_first[..done] {
+      if ties_with(page, left, position, best, other) { preference(best) <= preference(other) }
+    }
+
+    prove every other in least_preferred_first[..done] { preference(move) < preference(other) }
     if not move.is_offered(page.jumps) { continue }
     if left[landing(page, position, move)] <= left[landing(page, position, best)] { best = move }
   }
@@ -132,6 +146,37 @@ pub fn best_move(page: PretendPage, left: [Distance], position: Position) -> Mov
 }
 
 // ## The proof
+
+// The lower, the sooner it's suggested. Forward moves come first, and then the order is heading,
+// levels 1 to 6, field, link and item.
+pub spec fn preference(move: Move) -> Int {
+  (if move.is_forward { 0 } else { 10 }) + match move.seeks {
+    some(:heading) => if move.level is some(level) { level } else { 0 }
+    some(:field) => 7
+    some(:link) => 8
+    else => 9
+  }
+}
+
+spec fn ties_with(
+  page: PretendPage,
+  left: [Distance],
+  position: Position,
+  move: Move,
+  other: Move,
+) -> Bool {
+  require position <= page.items.size < left.size
+
+  other.is_offered(page.jumps)
+    and left[landing(page, position, other)] == left[landing(page, position, move)]
+}
+
+pub spec fn follows_suggestions(page: PretendPage, taken: [Move]) -> Bool {
+  every index, move in taken {
+    position_after(page, taken[..index]) != page.target
+      and move == best_move(page, distances(page), position_after(page, taken[..index]))
+  }
+}
 
 spec fn can_get_closer(page: PretendPage, left: [Distance], position: Position) -> Bool {
   require position <= page.items.size < left.size
