@@ -58,9 +58,11 @@ claim every move: Move {
   jumps.has(move) == (move is not (:next_item | :previous_item))
 }
 
-const positions: List<Position> = List.filled_by(max_items + 1, index => Position(index))
+pub const positions: List<Position> = List.filled_by(max_items + 1, index => Position(index))
 
 pub fn judge(page: PretendPage, route: [Move]) -> List<JudgedMove> {
+  require every move in route { move.is_offered(page.jumps) }
+  claim never panics
   claim result.size == route.size
   claim every i, judged in result {
     judged.move == route[i] and judged.start == position_after(page, route[..i])
@@ -109,6 +111,8 @@ fn verdict(page: PretendPage, left: [Distance], start: Position, move: Move) -> 
 // A tally for each jump. A shortcut is known by where it lands, so that walking past ten items to a
 // heading is one miss, and not ten.
 pub fn of_route(page: PretendPage, route: [Move]) -> List<Tally> {
+  require every move in route { move.is_offered(page.jumps) }
+  claim never panics
   claim result.map(tally => tally.jump) == jumps
   claim every tally in result { is_true_tally(page, judge(page, route), tally) }
 
@@ -179,7 +183,7 @@ pub proof fn shortest_route_misses_nothing(page: PretendPage, route: [Move]) {
 
 // ## What the claims mean
 
-spec fn starts_shortest_route(page: PretendPage, start: Position, move: Move) -> Bool {
+pub spec fn starts_shortest_route(page: PretendPage, start: Position, move: Move) -> Bool {
   left = shortest.distances(page)
   start <= page.items.size
     and move.is_offered(page.jumps)
@@ -199,7 +203,7 @@ spec fn misses(page: PretendPage, start: Position, move: Move, jump: Move) -> Bo
     and jump == shortest.best_move(page, shortest.distances(page), start)
 }
 
-spec fn is_fair(page: PretendPage, start: Position, move: Move, given: Verdict) -> Bool {
+pub spec fn is_fair(page: PretendPage, start: Position, move: Move, given: Verdict) -> Bool {
   match given {
     :took_shortcut => is_shortcut(page, start, move)
     :missed_shortcut(jump) => misses(page, start, move, jump)
@@ -207,7 +211,7 @@ spec fn is_fair(page: PretendPage, start: Position, move: Move, given: Verdict) 
   }
 }
 
-spec fn was_taken(page: PretendPage, route: [JudgedMove], jump: Move, end: Position) -> Bool {
+pub spec fn was_taken(page: PretendPage, route: [JudgedMove], jump: Move, end: Position) -> Bool {
   any judged in route {
     judged.verdict is :took_shortcut
       and judged.move == jump
@@ -221,7 +225,7 @@ spec fn was_passed(page: PretendPage, route: [JudgedMove], jump: Move, end: Posi
   }
 }
 
-spec fn was_missed(page: PretendPage, route: [JudgedMove], jump: Move, end: Position) -> Bool {
+pub spec fn was_missed(page: PretendPage, route: [JudgedMove], jump: Move, end: Position) -> Bool {
   was_passed(page, route, jump, end) and not was_taken(page, route, jump, end)
 }
 

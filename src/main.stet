@@ -16,6 +16,7 @@ import server/password_reset
 import server/private_rows
 import server/saved_state
 import ./access
+import ./levels_off  // so that its proofs are checked
 import ./people
 import ./routes
 import ./secrecy  // so that its proofs are checked
