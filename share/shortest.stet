@@ -28,7 +28,6 @@ pub fn route(page: PretendPage) -> List<Move> {
     invariant position == position_after(page, taken)
     invariant taken.size + left[position] <= left[top]
     invariant every move in taken { move.is_offered(page.jumps) }
-    invariant follows_suggestions(page, taken)
     decreases left[position]
 
     move = best_move(page, left, position)
@@ -132,7 +131,6 @@ pub fn best_move(page: PretendPage, left: [Distance], position: Position) -> Mov
       }
     }
 
-    invariant best is :next_item or least_preferred_first[..done].has(best)
     invariant every other in least_preferred_first[..done] {
       if ties_with(page, left, position, best, other) { preference(best) <= preference(other) }
     }
@@ -149,7 +147,7 @@ pub fn best_move(page: PretendPage, left: [Distance], position: Position) -> Mov
 
 // The lower, the sooner it's suggested. Forward moves come first, and then the order is heading,
 // levels 1 to 6, field, link and item.
-pub spec fn preference(move: Move) -> Int {
+spec fn preference(move: Move) -> Int {
   (if move.is_forward { 0 } else { 10 }) + match move.seeks {
     some(:heading) => if move.level is some(level) { level } else { 0 }
     some(:field) => 7
@@ -171,7 +169,7 @@ spec fn ties_with(
     and left[landing(page, position, other)] == left[landing(page, position, move)]
 }
 
-pub spec fn follows_suggestions(page: PretendPage, taken: [Move]) -> Bool {
+spec fn follows_suggestions(page: PretendPage, taken: [Move]) -> Bool {
   every index, move in taken {
     position_after(page, taken[..index]) != page.target
       and move == best_move(page, distances(page), position_after(page, taken[..index]))

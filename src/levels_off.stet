@@ -2,7 +2,7 @@
 // moves and no habit. Nothing calls this code.
 import ../share/moves { Move, has_level_on, landing, position_after }
 import ../share/pretend_page { Level, Position, PretendPage }
-import ../share/shortest { best_move, distances, follows_suggestions }
+import ../share/shortest { best_move, distances }
 import ./habits { judge, of_route, positions, was_missed, was_taken }
 
 // All levels are off, and the pages differ at most in their items' levels and words.
@@ -17,8 +17,6 @@ spec fn are_alike(one: PretendPage, other: PretendPage) -> Bool {
 pub proof fn same_landing(one: PretendPage, other: PretendPage, start: Position, move: Move) {
   require are_alike(one, other) and start <= one.items.size and move.is_offered(one.jumps)
   claim landing(one, start, move) == landing(other, start, move)
-
-  prove move.level is none
 }
 
 proof fn same_end(one: PretendPage, other: PretendPage, route: [Move]) {
@@ -52,22 +50,12 @@ proof fn same_choices(one: PretendPage, other: PretendPage, start: Position) {
   claim distances(one) == distances(other)
   claim best_move(one, distances(one), start) == best_move(other, distances(other), start)
 
-  prove are_alike(other, one)
-  prove every move: Move {
-    if move.is_offered(one.jumps) { landing(one, start, move) == landing(other, start, move) }
-  } by {
-    if move.is_offered(one.jumps) { same_landing(one, other, start, move) }
-  }
-
   prove every position in 0..=one.items.size {
     distances(one)[position] == distances(other)[position]
   } by {
     is_no_farther(one, other, position)
     is_no_farther(other, one, position)
   }
-
-  prove shortest.preference(best_move(one, distances(one), start))
-    == shortest.preference(best_move(other, distances(other), start))
 }
 
 proof fn same_beginning(one: PretendPage, other: PretendPage, count: Int) {
@@ -80,7 +68,6 @@ proof fn same_beginning(one: PretendPage, other: PretendPage, count: Int) {
     same_beginning(one, other, count - 1)
     same_end(one, other, shortest.route(one)[..count - 1])
     same_choices(one, other, position_after(one, shortest.route(one)[..count - 1]))
-    prove shortest.route(one)[count - 1] == shortest.route(other)[count - 1]
   }
 }
 
@@ -89,7 +76,6 @@ pub proof fn same_shortest_route(one: PretendPage, other: PretendPage) {
   claim shortest.route(one) == shortest.route(other)
 
   same_end(one, other, shortest.route(one))
-  same_end(one, other, shortest.route(other))
   shortest.no_route_is_shorter(one, shortest.route(other))
   shortest.no_route_is_shorter(other, shortest.route(one))
   same_beginning(one, other, shortest.route(one).size)
@@ -109,14 +95,9 @@ proof fn same_verdict(one: PretendPage, other: PretendPage, route: [Move], index
   }
 
   spec (first, second) = (judge(one, route)[index], judge(other, route)[index])
-  prove first.start == start
-    and second.start == start
-    and first.move == route[index]
-    and second.move == route[index]
   prove habits.is_fair(one, start, route[index], first.verdict)
   prove habits.is_fair(other, start, route[index], second.verdict)
   prove habits.is_fair(one, start, route[index], second.verdict)
-  prove first.verdict == second.verdict
 }
 
 // Habits are added up from these tallies alone.
@@ -128,8 +109,6 @@ pub proof fn same_tallies(one: PretendPage, other: PretendPage, route: [Move]) {
     same_verdict(one, other, route, index)
   }
 
-  prove judge(one, route) == judge(other, route)
-
   spec judged = judge(one, route)
   prove every made in judged {
     every jump: Move {
@@ -137,15 +116,12 @@ pub proof fn same_tallies(one: PretendPage, other: PretendPage, route: [Move]) {
         landing(one, made.start, jump) == landing(other, made.start, jump)
       }
     }
-  } by {
-    same_choices(one, other, made.start)
   }
 
   prove every made in judged {
     if made.verdict is :missed_shortcut(jump) { jump.is_offered(one.jumps) }
   }
 
-  prove every made in judged { made.move.is_offered(one.jumps) }
   prove every jump: Move {
     every end: Position {
       was_taken(one, judged, jump, end) == was_taken(other, judged, jump, end)
