@@ -1,6 +1,6 @@
 # Fewest Jumps
 
-Blind learners practice moving through pretend web pages by headings, links and fields, and compare their route with the shortest one.
+Blind learners practice moving through pretend web pages by headings, heading levels, links and fields, and compare their route with the shortest one.
 
 - **A tutor** types a page with one item on each line, picks its target, and chooses which jumps are allowed. They see which jumps each learner neglects, and can watch a route as it's made.
 - **A learner** moves by labeled buttons, or by NVDA's keys, and their screen reader says where they landed. On finishing or giving up, they get their count, a shortest route in words, and the shortcuts that they passed.
@@ -17,14 +17,16 @@ It's written in Stet. The tests and `stet run --watch` need Node 22.15 or later,
     stet prove             # proves the claims
     stet accept            # records the saved types, after they change
 
-Sign in as that admin, and under Exercises write one or publish the five samples. Everyone else needs an invitation. Under People, tutors invite and disable learners, who choose a password by a mailed link. `stet run` prints the mail. Admins also give out roles, and can demote or disable each other.
+Sign in as that admin, and under Exercises write one or publish the six samples. Everyone else needs an invitation. Under People, tutors invite and disable learners, who choose a password by a mailed link. `stet run` prints the mail. Admins also give out roles, and can demote or disable each other.
 
 ## What's proved
 The proofs are about calls that return. They trust Stet's store and its sign-in, and stop at the values that the server sends.
 
-**Moves and routes** (share/moves.stet, share/shortest.stet)
+**Moves and routes** (share/moves.stet, share/shortest.stet, src/levels_off.stet)
 - A move lands on the nearest item of its kind in its direction. If there's none, a jump goes on from the other end exactly when wrapping is on. A move that finds nothing stays put.
-- The route that's called shortest reaches the target, uses only the moves that were switched on, and is no longer than any other route of those moves.
+- A jump by level does the same among the headings of exactly that level, and never moves anyone to anything else. Next heading and Previous heading stop at every heading.
+- The route that's called shortest reaches the target, uses only the moves that were switched on, and is no longer than any other route of those moves. Of equally good moves it takes a forward one first, and then goes by heading, levels 1 to 6, field, link and item.
+- With all levels off, two pages that differ only in their headings' levels have the same landings and the same shortest route, and any route takes and misses the same shortcuts on both.
 
 **Practice** (src/practice.stet, src/attempt_view.stet)
 - A start that's accepted gives the number of the caller's own attempt that's under way at that exercise. That it's accepted when it should be is only tested.
@@ -40,7 +42,7 @@ The proofs are about calls that return. They trust Stet's store and its sign-in,
 **Habits** (src/habits.stet, src/progress.stet)
 - A move is marked as taking or missing a shortcut exactly when it did, as NOTES.md defines that. Each shortcut counts once in an attempt, and isn't missed if it was ever taken.
 - No jump is missed if it was switched off, or on a route that was as short as can be.
-- A habit adds up the tallies of the attempts that were picked, all of which are that learner's, have ended, and took or missed a shortcut. It's "neglected" exactly when more were missed than taken.
+- A habit adds up the tallies of the attempts that were picked, all of which are that learner's, have ended, and took or missed a shortcut. The jumps by level count towards the two habits by level, one for each direction, and towards no other. A habit is "neglected" exactly when more were missed than taken.
 - An attempt that neither took nor missed a shortcut takes none of the places. One that did isn't passed over while a place is free. That there are 20 places and they go to the latest, that each is added up once, and that each report asks for the right learner, is only tested.
 
 **Accounts** (src/main.stet, src/people.stet)
@@ -60,9 +62,9 @@ The proofs are about calls that return. They trust Stet's store and its sign-in,
 ## What's only tested
 - That no other reply, such as a list of exercises or a record of habits, gives away the page ahead or another learner's route (src/access.tests). Nothing checks what a reply's timing gives away.
 - That the whole server agrees with a plain model, on generated pages, routes, edits and restarts (src/model.tests).
-- All that the screens show, say and send, including the route in words, the reports and where the focus goes.
-- Reading a page from text, refusing a target that reads like another item, and accepting an invitation and signing in.
-- That data from before invitations still opens, with its accounts, routes and results (test/older_data.py).
+- All that the screens show, say and send, including the route in words, the reports, the keys and where the focus goes. Keyboards other than a US one are only tested with made-up key events.
+- Reading a page and its levels from text, refusing a target that reads like another item, and accepting an invitation and signing in.
+- That data from before invitations, or from before levels, still opens, with its accounts, routes, results and habits (test/older_data.py).
 - Outdated windows, quick and simultaneous presses, lost replies, crashes, the largest page and a long history.
 
 **It hasn't been tried with a real screen reader.** Its focus, its live region's text and its buttons' names were checked in Chromium.
@@ -76,6 +78,7 @@ The page uses Stet's look, data tables, dialogs, toasts, shortcuts and icons. Th
 - code_view's field takes over the Tab key, which could trap a tutor who is blind too, so a page is typed in a plain textarea.
 - sortable isn't needed, since items are reordered as lines of text.
 - combobox could pick the target, but a native select is what screen readers handle best.
+- shortcuts knows a key by the symbol that it types, so it can't name Shift with a digit. The levels' keys are read and listed in move_pad.stet.
 - tabs would hide half of a comparison from someone who reads by headings.
 
 ## Putting it online
@@ -84,7 +87,7 @@ Stet's pages are experimental, and `stet doc KNOWN.pages` lists their known bugs
 For a hosting service, run `stet release --verify --target x86_64-linux-gnu` and then `stet deploy docker`, which adds a Dockerfile and out/backup. Ship everything in out/, and give it these settings. `stet doc DEPLOY BACKUPS` has the rest.
 - HOST=0.0.0.0 serves other machines, and PORT is 8080 by default. HOSTS lists the names that people call it by, separated by commas, such as notes.example.com or a router's nas.lan or nas.fritz.box. The server refuses any other, apart from an address or a local name such as localhost.
 - STET_BEHIND_PROXY=https says that a proxy in front of it handles TLS. With no proxy, as on a local network, set it to `none`. Passwords and cookies then travel unencrypted.
-- DATA is the folder that it saves in, which has to be on a disk that lasts. After the first start, set DATA_THERE=1, so that it won't start empty if that disk is missing. Back it up with `out/backup --from FOLDER --to NEW_FOLDER`, and never with cp.
+- DATA is the folder that it saves in, which has to be on a disk that lasts. After the first start, set DATA_THERE=1, so that it won't start empty if that disk is missing. Back it up with `out/backup --from FOLDER --to NEW_FOLDER`, and never with cp. A release from before heading levels can't start on what a later one has saved, so take a backup before that upgrade.
 - STET_MEMORY limits its memory, as in 2G. Each attempt stays there for good, with its own copy of its page: about 1 KB for a sample, and over 100 KB for the largest page. Nothing more is saved once it's three quarters full.
 - ADMIN_EMAIL and ADMIN_PASSWORD add an admin. Use an address that's yours, since its mail can reset the password. If no admin can sign in, a new address adds another.
 - SMTP is the mail relay's HOST:PORT, and SMTP_LOGIN is user:password@HOST if it needs a login. MAIL_FROM is the sender's address, and SITE_URL is where a mail's links lead. Without mail, nobody can be invited.
