@@ -1,7 +1,7 @@
 # Notes
 
 ## Open questions
-- Should a site that already has exercises be offered the sixth sample? The button that publishes the samples only shows while there are no exercises, so for now it isn't.
+- May a learner see the figures of a suggested exercise that they haven't finished? "3 of 5 moves" is the shortest route's length, which a rule below withholds until they finish or give up. So for now "Your progress" gives such an exercise's title alone, in its usual place. Being named still hints that its route uses that jump, and its place hints how often. If that's too much, those exercises would have to be left out of a learner's lines.
 
 ## Rules that must always hold
 Who may see and do what:
@@ -27,6 +27,8 @@ Practice:
 - Editing, unpublishing or deleting an exercise doesn't change an attempt that has begun.
 - Nobody is said to have missed a jump that they didn't have, or any jump on a route that was as short as can be.
 - An attempt that neither took nor missed a shortcut never changes anyone's habits.
+- Every exercise that's suggested for a jump is published, and its shortest route uses that jump as often as the line says.
+- Reading the suggestions starts no attempt and changes no habit.
 - Data that was saved before headings had levels still opens. Its exercises and attempts, ended or under way, have all levels off, and keep their moves, results and habits.
 
 ## Other rules
@@ -42,6 +44,9 @@ Practice:
 - The shortcuts of all six levels add up into two habits, "Previous heading by level" and "Next heading by level", which are listed after Next heading. A jump by level never counts as taking Next heading or Previous heading.
 - A jump is a *shortcut* where it starts a shortest route to the target, and neither Next item nor Previous item does.
 - A learner *neglects* a jump if they missed more of its shortcuts than they took, over the last 20 of their attempts to end that took or missed at least one shortcut, or all of those if there are fewer. Any other attempt still shows in their history, and counts as a try, as a first or best try, and towards the day's limit.
+- Under "Worth practicing", each neglected jump has a line, in that sentence's order, which suggests up to three published exercises that *train* it, or says "no exercise to suggest". An exercise, as it stands now, trains a jump if its suggested shortest route uses it. Levels count together, as in habits. Those that use the jump most often come first, and ties go in the order that they were written.
+- A suggestion's figures, as in "1 of 3 moves", are how many of that route's moves are the jump, and how many it has. Tutors always get them. A learner gets them once they've finished or given up that exercise with the items, target and jumps that it has now, and keeps them while they try again. An attempt at a copy doesn't count.
+- On "Your progress", a suggested title starts or continues an attempt. On a tutor's screen for a learner, it leads to the exercise.
 - Shortcuts are judged with the whole page known, so sensible exploring can count as a miss. The figures are for a tutor to read, and aren't a grade.
 - A learner may try again after seeing the answer. Those tries count towards their habits too, so the tutor is shown each learner's first try beside their best.
 - An attempt starts at the top of the page, just before the first item.
@@ -59,4 +64,4 @@ Practice:
 - Tutors can practice too, even on drafts. They're left out of the lists of learners, as are disabled accounts.
 - Quick presses all count, in order. If one is refused or reaches the target, those waiting behind it are dropped.
 - A learner's best try is the one with the fewest extra moves, even if the page has been edited since.
-- Exercises are listed in the order that they were written. Loading the samples skips any whose title is already there.
+- Exercises are listed in the order that they were written. The samples are offered only while a site has no exercises, and loading them skips any whose title is already there.
