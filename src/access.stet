@@ -6,7 +6,9 @@
 import calls
 import server/backend { User }
 import server/private_rows { Private }
+import ../share/pretend_page { PretendPage }
 import ./attempt { Attempt, Outcome }
+import ./habits { Skill }
 import ./roles { Role }
 import ./state { database, AttemptKey, Exercise, State }
 
@@ -77,6 +79,11 @@ pub fn published_exercises<T: Owned>(
   described
 }
 
+// The ids of the published exercises that use a skill most often. Ties go to the oldest.
+pub fn best_for_training(db: State, skill: Skill, limit: Int) -> List<Text> {
+  db.exercises.all_by(it => it.by_training).under(Int(skill)).limit(limit).keys()
+}
+
 // A learner can't tell a draft from an exercise that doesn't exist.
 pub fn exercise_to_practice(db: State, user: User, id: Str) -> Exercise {
   claim succeeds
@@ -110,6 +117,20 @@ pub fn attempt_of(db: State, user: User, learner_id: Str, number: Int) -> Attemp
 // The number of the user's own attempt that's under way at this exercise.
 pub fn number_under_way(db: State, user: User, exercise_id: Str) -> Int? {
   db.attempts.all_with_key(it => it.under_way, (exercise_id, user.id)).keys().last()?.1
+}
+
+// Whether the user may be told about the shortest route of an exercise that now has this page. A
+// learner has to have finished or given up there, and not on a page that has been edited since.
+pub fn may_know_route(db: State, user: User, exercise_id: Str, page: PretendPage) -> Bool {
+  if is_tutor(user) { return true }
+  keys = db.attempts.all_with_key(it => it.by_exercise, (exercise_id, user.id)).reversed().keys()
+  keys.any(
+    key => db.attempts.read(key, stored => {
+      opened(user, stored) is some(tried)
+        and tried.outcome is not none
+        and tried.content.page == page
+    }) == true
+  )
 }
 
 // A learner's attempts at one exercise, oldest first. `describe` is given each with its number.

@@ -47,6 +47,9 @@ table skill_of(move: Move) -> Skill? {
   :next_level_6                => :next_by_level
 }
 
+// How many of a route's moves are that skill's jumps.
+pub fn uses_in(route: [Move], skill: Skill) -> Int { route.count(move => skill_of(move) == skill) }
+
 // The sum of the tallies of one skill's jumps.
 pub data Total { skill: Skill, taken: Int, missed: Int }
 

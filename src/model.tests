@@ -11,8 +11,9 @@ import ./habits
 import ./main { play }
 import ./people { id_of }
 import ./practice
-import ./progress { Score }
+import ./progress { Record, Score }
 import ./reports
+import ./suggestions { Suggestion }
 
 // ## The model
 
@@ -140,6 +141,33 @@ fn Try.times_missed(self, habit: Str) -> Int {
   @passed.count(cut => habit_name(cut.0) == habit and not @taken.has(cut))
 }
 
+// The route that the app suggests, which takes the first good move at each step.
+fn Page.suggested_route(self) -> List<Move> {
+  var route = List<Move>(), position = 0
+  while position != @goal() {
+    move = by_preference.first_where(it => {
+      @allows(it) and @distance(@land(position, it)) < @distance(position)
+    }) else panic("no move gets closer")
+
+    position = @land(position, move)
+    route.push(move)
+  }
+
+  route
+}
+
+const by_preference: List<Move> =
+  suggested_first[..9] + [Move.next_item] + suggested_first[9..] + [Move.previous_item]
+
+// For each of these habits that the page trains, how often its route uses it, and of how many
+// moves.
+fn Page.trains(self, names: [Text]) -> List<(Text, Int, Int)> {
+  route = @suggested_route()
+  names
+    .map(name => (copy name, route.count(it => habit_name(it) == name), route.size))
+    .filter(((_, uses, _)) => uses > 0)
+}
+
 // ## Comparing it with the rules
 
 // A scene is slow, and its few moves are often switched off. This tries many more routes.
@@ -154,6 +182,7 @@ test "routes and habits agree with a plain model" (page: Page, presses: List<Mov
 
   expect moves.stops(real, route).map(stop => Int(stop)) == tried.stops
   expect shortest.route(real).size == page.distance(0)
+  expect shortest.route(real) == page.suggested_route()
   expect habits.total(habits.of_route(real, route))
       .map(it => (Text(it.skill.label), it.taken, it.missed))
     == habit_names.map(name => (copy name, tried.times_taken(name), tried.times_missed(name)))
@@ -220,7 +249,9 @@ fn compare(first_page: Page, actions: [Action]) {
     }
   }
 
-  for learner in learners { learner.compare_reports(tutor) }
+  for learner in learners {
+    learner.compare_reports(tutor, if is_published { page } else { none })
+  }
 }
 
 fn Learner.go_on(edit self, route: [Move], gives_up: Bool) {
@@ -250,9 +281,13 @@ fn Learner.call_outdated(self, move: Move) {
   }
 }
 
-fn Learner.compare_reports(self, tutor: TestClient) {
+fn Learner.compare_reports(self, tutor: TestClient, published: Page?) {
   record = @client.send(Server.progress.my_record())
-  expect tutor.send(Server.reports.learner(@id)).record == record
+  for_tutor = tutor.send(Server.reports.learner(@id)).record
+  has_seen_answer = @tries.any(it => it.has_ended and it.page.details() == published?.details())
+  untold = for_tutor.suggestions.map(it => Suggestion { ..it, figures: none })
+  expect record
+    == if has_seen_answer { for_tutor } else { Record { ..for_tutor, suggestions: untold } }
   expect tutor.send(Server.reports.learners()).first_where(it => it.id == @id)?.habits
     == record.habits
   expect record.attempts.reversed().map(it => it.score) == @tries.map(it => it.score())
@@ -266,6 +301,11 @@ fn Learner.compare_reports(self, tutor: TestClient) {
     expect (habit.taken, habit.missed, habit.standing is :neglected)
       == (taken, missed, missed > taken)
   }
+
+  neglected = record.habits.filter(it => it.standing is :neglected).map(it => it.jump)
+  expect for_tutor.suggestions.map(
+    it => (copy it.jump, it.figures?.uses else 0, it.figures?.moves else 0)
+  ) == (published?.trains(neglected) else [])
 
   for index, tried in @tries {
     shown = @client.send(Server.practice.my_attempt(index + 1))

@@ -6,6 +6,7 @@ import ./access
 import ./attempt { Attempt, Outcome }
 import ./habits { Skill, Total }
 import ./state { State }
+import ./suggestions { Suggestion }
 
 // An attempt in a few figures. `fewest` is the shortest route's length, so it's withheld until the
 // attempt has ended.
@@ -25,7 +26,8 @@ pub data AttemptRow { number: Int, title: Text, started: Moment, score: Score }
 
 pub AttemptRow is fields.Fields
 
-pub data Record { habits: List<Habit>, attempts: List<AttemptRow> }
+// `suggestions` are for the neglected jumps, with the best for each first.
+pub data Record { habits: List<Habit>, suggestions: List<Suggestion>, attempts: List<AttemptRow> }
 
 export query my_record(user: User, db: State) -> Record { record_of(db, user, user.id) }
 
@@ -52,7 +54,13 @@ pub fn record_of(db: State, user: User, learner_id: Str) -> Record {
     }
   })
 
-  Record { habits: habits_of(db, user, learner_id), attempts }
+  found = habits_of(db, user, learner_id)
+  neglected = Skill.all.filter(skill => found[Int(skill)].standing is :neglected)
+  Record {
+    habits: found,
+    suggestions: neglected.flat_map(skill => suggestions.for_skill(db, user, skill)),
+    attempts,
+  }
 }
 
 // An attempt that's under way is left out, since its misses would hint at the shortest route.

@@ -5,8 +5,9 @@ import server/private_rows { Private }
 import server/saved_state
 import server/store
 import ../share/pretend_page { PretendPage }
+import ../share/shortest
 import ./attempt { Attempt, max_daily_attempts }
-import ./habits
+import ./habits { Skill }
 import ./roles { Role }
 import ./sound
 
@@ -23,6 +24,21 @@ pub type Instructions = Text where it.char_count() <= 500, "Keep this to 500 cha
 pub data Content { title: Title, instructions: Instructions, page: PretendPage }
 
 pub data Exercise { author_id: Text, content: Content, is_published: Bool = false }
+
+// A skill that a published exercise trains, and how often its shortest route uses it. The count is
+// negated, so that the most come first. With this, a report needn't search every page.
+pub data ExerciseIndexes { by_training: store.Index<(Int, Int)> }
+
+pub ExerciseIndexes is store.Indexes<Text, Exercise> {
+  fn add_keys(edit self, _id: Text, exercise: Exercise) {
+    if not exercise.is_published { return }
+    route = shortest.route(exercise.content.page)
+    for skill in Skill.all {
+      uses = habits.uses_in(route, skill)
+      if uses > 0 { @by_training.add((Int(skill), -uses)) }
+    }
+  }
+}
 
 // A learner's id, and which of their attempts it is, from 1.
 pub type AttemptKey = (Text, Int)
@@ -53,7 +69,8 @@ pub AttemptIndexes is store.Indexes<AttemptKey, Private<Attempt>> {
 pub type State {
   // By user id. Show these to others, and not email addresses.
   pub names: store.Table<Text, UserName> = store.Table(),
-  pub exercises: store.Table<Text, Exercise> = store.Table(),  // by id
+  // by id
+  pub exercises: store.Table<Text, Exercise, store.InMemory, ExerciseIndexes> = store.Table(),
   pub attempts: store.Table<AttemptKey, Private<Attempt>, store.InMemory, AttemptIndexes> =
     store.Table(),
 }
