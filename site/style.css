@@ -22,6 +22,7 @@ h1, h2, h3, p, li { overflow-wrap: anywhere }
 .offers .best { margin-top: 0.5rem }
 .neglected { display: grid; gap: 0.4rem; margin: 0; padding: 0.3rem 0; list-style: "" }
 .neglected > li { margin: 0 }
+.suggestions > li + li { margin-top: 0.4rem }
 .centered { justify-content: center }
 
 /* A column of sections, each ruled like one that stands alone. */

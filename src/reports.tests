@@ -29,7 +29,7 @@ test "a tutor sees which jumps each learner neglects" with scenarios, test_tabs 
 
     tab.click("bo")
     expect tab.is_visible("Worth practicing: Next link and Next heading.")
-    tab.click("Library")
+    tab.click(css(".attempts a", text: "Library"))
     expect tab.is_visible("Target reached in 9 moves. The shortest route takes 3.")
   })
 }

@@ -1,10 +1,12 @@
 import calls { Edit }
-import server/scenarios { TestClient, kill }
+import test_tabs { BrowserTab, css }
+import server/scenarios { TestClient, becomes_true, kill }
 import ../share/moves { Move }
 import ../share/pretend_page { Jumps }
 import ./account { joined, signed_in }
-import ./exercises { Details, publish }
+import ./exercises { Details, as_seen, publish }
 import ./main { play }
+import ./people { invited }
 import ./practice { walk }
 import ./progress
 
@@ -108,5 +110,180 @@ test "a tutor who practices gets every figure, but no draft" with scenarios {
     )
     _ = publish(tutor, form("Second", 2))
     expect suggested(tutor) == ["Second 2/3"]
+  })
+}
+
+// ## On the screens
+
+fn lines(tab: BrowserTab) -> List<Text> { tab.texts(css(".suggestions li")) }
+
+fn click_title(tab: BrowserTab, title: Str) {
+  tab.click(css(".suggestions :is(a, button)", text: title))
+}
+
+data School { tutor: TestClient, learner: TestClient, learner_id: Text }
+
+fn School.own_screen(self) -> BrowserTab { @learner.open_tab("/progress") }
+fn School.tutors_screen(self) -> BrowserTab { @tutor.open_tab("/learners/{@learner_id}") }
+
+fn School.id_of(self, title: Str) -> Text {
+  rows = @tutor.send(Server.exercises.list())
+  copy (rows.first_where(it => it.title == title) else panic("not listed")).id
+}
+
+// The learner has finished every exercise once, by Next item alone.
+fn after_stepping(tutor: TestClient, name: Str) -> School {
+  (learner, learner_id) = invited(name)
+  for row in tutor.send(Server.exercises.list()) {
+    target = tutor.send(Server.exercises.sheet(row.id)).exercise.page.target
+    _ = walk(learner, row.id, List.filled(target, Move.next_item))
+  }
+
+  School { tutor, learner, learner_id }
+}
+
+fn after_samples() -> School {
+  tutor = signed_in("admin")
+  tutor.send(Server.exercises.add_samples())
+  after_stepping(tutor, "ann")
+}
+
+const sample_lines: List<Text> = [
+  "Next heading: The town library (3 of 5 moves), The island ferry (2 of 3 moves) and The morning paper (2 of 5 moves).",
+  "Next field: A prescription refill (3 of 3 moves) and Lentil soup (1 of 3 moves).",
+  "Next heading by level: The morning paper (3 of 5 moves).",
+  "Previous link: Returning a radio (2 of 2 moves).",
+  "Next link: The island ferry (1 of 3 moves).",
+]
+
+test "both screens have a line for each neglected jump, in the sentence's order"
+    with scenarios, test_tabs {
+  play(() => {
+    school = after_samples()
+    for tab in [school.own_screen(), school.tutors_screen()] {
+      expect lines(tab) == sample_lines
+      expect tab.is_visible(
+        "Worth practicing: Next heading, Next field, Next heading by level, Previous link and Next link."
+      )
+    }
+  })
+}
+
+test "reading the lines changes nothing, and only a learner's title starts an attempt"
+    with scenarios, test_tabs {
+  play(() => {
+    school = after_samples()
+    before = school.learner.send(Server.progress.my_record())
+    (own, tutors) = (school.own_screen(), school.tutors_screen())
+    click_title(tutors, "A prescription refill")
+    expect tutors.address() == "/exercises/{school.id_of("A prescription refill")}"
+    expect tutors.texts(css("h1")) == ["A prescription refill"]
+    expect school.tutor.send(Server.progress.my_record()).attempts.is_empty()
+    expect school.learner.send(Server.progress.my_record()) == before and before.attempts.size == 6
+
+    click_title(own, "A prescription refill")
+    expect own.address() == "/attempts/7"
+    expect own.texts(css("h1, .said")) == ["A prescription refill", "Top of the page."]
+
+    // Like the button under Practice, it continues an attempt that's under way.
+    own.click("Next field")
+    own.click("Your progress")
+    expect lines(own) == sample_lines
+    click_title(own, "A prescription refill")
+    expect own.address() == "/attempts/7"
+      and own.texts(css(".said")) == ["Field: Search this site."]
+  })
+}
+
+test "an exercise that's unpublished or deleted isn't named" with scenarios, test_tabs {
+  play(() => {
+    school = after_samples()
+    (tutor, before) = (school.tutor, school.learner.send(Server.progress.my_record()).habits)
+    outdated = school.own_screen()
+    tutor.send(
+      Server.exercises.set_published(as_seen(tutor, school.id_of("Returning a radio")), false)
+    )
+    tutor.send(Server.exercises.delete(as_seen(tutor, school.id_of("Lentil soup"))))
+    var expected = sample_lines
+    expected[1] = "Next field: A prescription refill (3 of 3 moves)."
+    expected[3] = "Previous link: no exercise to suggest."
+    expect lines(school.own_screen()) == expected and lines(school.tutors_screen()) == expected
+
+    click_title(outdated, "Returning a radio")
+    expect outdated.has_text(css("body"), "That exercise isn't available any more.")
+    after = school.learner.send(Server.progress.my_record())
+    expect after.habits == before and after.attempts.size == 6
+  })
+}
+
+test "a copy is named once it's published, with figures only for the tutor"
+    with scenarios, test_tabs {
+  play(() => {
+    school = after_samples()
+    copy_id = school.tutor.send(Server.exercises.duplicate(school.id_of("The town library")))
+    tutors = school.tutors_screen()
+    expect lines(tutors) == sample_lines and lines(school.own_screen()) == sample_lines
+
+    school.tutor.send(Server.exercises.set_published(as_seen(school.tutor, copy_id), true))
+    expect becomes_true(5s, () => lines(tutors) != sample_lines)
+    expect lines(tutors)[0]
+      == "Next heading: The town library (3 of 5 moves), Copy of The town library (3 of 5 moves) and The island ferry (2 of 3 moves)."
+
+    own = school.own_screen()
+    expect lines(own)[0]
+      == "Next heading: The town library (3 of 5 moves), Copy of The town library and The island ferry (2 of 3 moves)."
+    click_title(own, "Copy of The town library")
+    expect own.texts(css("h1, .said")) == ["Copy of The town library", "Top of the page."]
+  })
+}
+
+test "an exercise is named for its route as it stands now" with scenarios, test_tabs {
+  play(() => {
+    school = after_samples()
+    editor = school.tutor.open_tab("/exercises/{school.id_of("The morning paper")}/edit")
+    for level in [2, 3] { editor.click("By heading level {level}") }
+    editor.click("Save")
+
+    var expected = sample_lines
+    expected[0] = "Next heading: The morning paper (11 of 11 moves), The town library (3 of 5 moves) and The island ferry (2 of 3 moves)."
+    expected[2] = "Next heading by level: no exercise to suggest."
+    expect lines(school.tutors_screen()) == expected
+
+    expected[0] = expected[0].replace(" (11 of 11 moves)", "")
+    expect lines(school.own_screen()) == expected
+  })
+}
+
+const sign_up = Details {
+  title: "Sign up",
+  lines: "text: Welcome\nfield: Name",
+  target: "field: Name",
+}
+
+const menu = Details {
+  title: "Menu",
+  lines: "text: Hello\nh2: Soups\nh3: Leek\nh3: Pea\nh3: Tomato\nh2: Cakes\ntext: Baked today\nh3: Lemon",
+  target: "heading 3: Lemon",
+  jumps: Jumps { headings: false, links: false, fields: false, level_2: true, level_3: true },
+}
+
+test "all levels count together, and one move is singular" with scenarios, test_tabs {
+  play(() => {
+    tutor = signed_in("admin")
+    _ = (publish(tutor, sign_up), publish(tutor, menu))
+    expect lines(after_stepping(tutor, "bo").own_screen())
+      == ["Next heading by level: Menu (3 of 3 moves).", "Next field: Sign up (1 of 1 move)."]
+  })
+}
+
+test "with no neglected jump, there are no lines" with scenarios, test_tabs {
+  play(() => {
+    (tutor, (cy, cy_id)) = (signed_in("admin"), invited("cy"))
+    _ = walk(cy, publish(tutor, sign_up), [:next_field])
+    _ = walk(cy, publish(tutor, menu), [:next_level_2, :next_level_2, :next_level_3])
+    for tab in [cy.open_tab("/progress"), tutor.open_tab("/learners/{cy_id}")] {
+      expect tab.texts(css(".attempts .badge")) == ["3 moves, the fewest", "1 move, the fewest"]
+      expect tab.count(css(".suggestions")) == 0
+    }
   })
 }

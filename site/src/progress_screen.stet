@@ -4,6 +4,8 @@ import widgets/relative_time { RelativeTime }
 import ../../share/recent { recent_attempts }
 import ../../share/words
 import ../../src/progress { AttemptRow, Habit, Record }
+import ../../src/suggestions { Suggestion }
+import ./attempt_screen { start_practicing }
 import ./layout { Heading, Shell }
 import ./paging { Paging }
 import ./score_badge { ScoreBadge }
@@ -31,6 +33,15 @@ pub view RecordSections(record: Record, learner_id: Text? = none) {
     <h2>"Jumps"</h2>
     if not @to_practice.is_empty() {
       <p class="alert warning">"Worth practicing: {words.listed(@to_practice)}."</p>
+      <ul class="suggestions">
+        for jump in @to_practice {
+          <SuggestionLine
+            jump={jump}
+            suggested={record.suggestions.filter(it => it.jump == jump)}
+            is_own={learner_id is none}
+          />
+        }
+      </ul>
     }
     <ShortcutNote/>
     <HabitTable habits={record.habits}/>
@@ -39,6 +50,29 @@ pub view RecordSections(record: Record, learner_id: Text? = none) {
     <h2>"Attempts"</h2>
     <AttemptTable rows={record.attempts} learner_id={learner_id}/>
   </section>
+}
+
+view SuggestionLine(jump: Str, suggested: [Suggestion], is_own: Bool) {
+  <li>
+    "{jump}: "
+    if suggested.is_empty() { "no exercise to suggest" }
+    for index, exercise in suggested key exercise.exercise_id {
+      if index > 0 {
+        if index + 1 < suggested.size { ", " } else { " and " }
+      }
+      if is_own {
+        <button class="link" on.click={await start_practicing(exercise.exercise_id)}>
+          {exercise.title}
+        </button>
+      } else {
+        <a href="/exercises/{exercise.exercise_id}">{exercise.title}</a>
+      }
+      if exercise.figures is some(figures) {
+        " ({figures.uses} of {words.move_count(figures.moves)})"
+      }
+    }
+    "."
+  </li>
 }
 
 pub view ShortcutNote() {
