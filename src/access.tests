@@ -10,6 +10,7 @@ import ./main { play }
 import ./people { id_of, invited }
 import ./practice { walk }
 import ./reset
+import ./progress
 
 // This fails if a user can see or change what's another's, or use what's only for staff. It finds
 // each export by itself. If the app is meant to share something, list that here.
@@ -74,6 +75,37 @@ test "a move tells a learner no more than where it landed" with scenarios {
       "l: Home\nh: Welcome\nl: Events\nh: Hours\nl: Contact",
     ),
     except: ["POST /_calls/practice/give_up"],
+  )
+}
+
+// Both pages train the jumps that Ann neglects, but not as often, and their routes differ in
+// length.
+test "a suggestion doesn't tell a learner how far the target is" with scenarios {
+  set_time_limit(5m)
+  is_under_way = each(false, true)
+  two_worlds.run(
+    play,
+    worlds => {
+      (tutor, ann) = (signed_in("admin"), joined("ann"))
+      id = publish(tutor, library)
+      _ = walk(ann, id, List.filled(9, Move.next_item))
+      _ = worlds.secretly_either(
+        owner: tutor,
+        outsiders: [ann, anonymous()],
+        () => rewrite(tutor, id, "l: Home\nl: Map\nh: Loans\nt: Free\nl: Renew"),
+        () => rewrite(
+          tutor,
+          id,
+          "l: Home\nl: Map\nh: News\nl: Fair\nl: Talks\nh: Loans\nt: Free\nl: Renew",
+        ),
+      )
+      if is_under_way { _ = walk(ann, id, []) }
+      expect ann.send(Server.progress.my_record()).suggestions.map(it => it.jump)
+        == ["Next heading", "Next link"]
+      try_to_add_exercise(ann)
+      accept_invitations(ann)
+    },
+    except: ["POST /_calls/practice/press", "POST /_calls/practice/give_up"],
   )
 }
 

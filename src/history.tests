@@ -52,6 +52,29 @@ test "a list of exercises doesn't hold their pages" {
   expect tasks.isolated(limits: little_memory, () => progress.my_exercises(ann, db)).size == 100
 }
 
+test "suggestions hold neither the exercises' pages nor the attempts'" {
+  var db = long_history()
+  for number in 1..=100 { db.exercises.insert("more {number}", largest_exercise()) }
+  began = Attempt {
+    exercise_id: "deleted",
+    content: largest_exercise().content,
+    started: Moment.epoch(),
+  }
+
+  missed = began.after_move(0, :next_item, began.started).given_up(1, began.started)
+  db.attempts.insert(("ann", 101), Private("ann", missed))
+
+  // Its page has been edited, so every one of her attempts is compared with it.
+  var edited = largest_exercise()
+  edited.content.page.jumps.wrap = true
+  db.exercises.put("largest", edited)
+
+  ann = backend.fake_user("ann")
+  record = tasks.isolated(limits: little_memory, () => progress.my_record(ann, db))
+  expect record.suggestions.map(it => it.exercise_id) == ["largest", "more 1", "more 10"]
+  expect record.suggestions.all(it => it.figures is none)
+}
+
 test "an attempt that was saved without the time of its end counts from when it began" {
   var db = long_history()
   content = largest_exercise().content

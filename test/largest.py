@@ -1,5 +1,5 @@
 #!/usr/bin/env python3
-"""Plays the longest attempt on the largest page, against the built server."""
+"""Plays the longest attempt on the largest page, and asks for suggestions, on the built server."""
 from built_server import call, serving
 
 
@@ -21,8 +21,26 @@ def play(heading, jump, levels):
     assert len(attempt["trail"]) == 1000
     assert attempt["review"]["is_reached"]
     assert len(attempt["review"]["shortest"]) == 71
+    return details
+
+
+def suggest_among_copies(details):
+    ids = [call("exercises/add", details=details) for _ in range(100)]
+    for id in ids:
+        call("exercises/set_published", seen=call("exercises/sheet", id=id)["exercise"], is_published=True)
+
+    # Two misses outweigh the shortcut that was taken before.
+    for _ in range(2):
+        number = call("practice/start", exercise_id=ids[0])
+        call("practice/press", number=number, moves_seen=0, move="next_item")
+        call("practice/give_up", number=number, moves_seen=1)
+
+    suggested = call("progress/my_record")["suggestions"]
+    assert [(it["exercise_id"], it["figures"]) for it in suggested] == [
+        (id, {"uses": 1, "moves": 71}) for id in ids[:3]
+    ]
 
 
 with serving(ADMIN_EMAIL="admin@example.com", ADMIN_PASSWORD="a-long-password"):
     play("heading", "next_heading", levels=[])
-    play("heading 6", "next_level_6", levels=range(1, 7))
+    suggest_among_copies(play("heading 6", "next_level_6", levels=range(1, 7)))

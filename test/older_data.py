@@ -49,6 +49,12 @@ def check_di():
         ("Next field", "not_needed", 0, 0),
     ]
 
+    assert [(it["jump"], it["title"], it.get("figures")) for it in record["suggestions"]] == [
+        ("Next heading", "The town library", None),
+        ("Next heading", "The island ferry", {"uses": 2, "moves": 3}),
+        ("Next link", "The island ferry", {"uses": 1, "moves": 3}),
+    ]
+
     first, second = (call("practice/my_attempt", number=number) for number in (1, 2))
     assert first["jumps"] == second["jumps"] == OLD_FERRY_JUMPS | LEVELS_OFF
     assert [heard["move"] for heard in first["trail"]] == ["next_item"] * 15
