@@ -8,7 +8,6 @@ import server/backend { User }
 import server/private_rows { Private }
 import ../share/pretend_page { PretendPage }
 import ./attempt { Attempt, Outcome }
-import ./habits { Skill }
 import ./roles { Role }
 import ./state { database, AttemptKey, Exercise, State }
 
@@ -79,11 +78,6 @@ pub fn published_exercises<T: Owned>(
   described
 }
 
-// The ids of the published exercises that use a skill most often. Ties go to the oldest.
-pub fn best_for_training(db: State, skill: Skill, limit: Int) -> List<Text> {
-  db.exercises.all_by(it => it.by_training).under(Int(skill)).limit(limit).keys()
-}
-
 // A learner can't tell a draft from an exercise that doesn't exist.
 pub fn exercise_to_practice(db: State, user: User, id: Str) -> Exercise {
   claim succeeds
@@ -122,15 +116,38 @@ pub fn number_under_way(db: State, user: User, exercise_id: Str) -> Int? {
 // Whether the user may be told about the shortest route of an exercise that now has this page. A
 // learner has to have finished or given up there, and not on a page that has been edited since.
 pub fn may_know_route(db: State, user: User, exercise_id: Str, page: PretendPage) -> Bool {
+  claim result == (user.role >= Role.tutor.rank() or has_ended_on(db, user, exercise_id, page))
+
   if is_tutor(user) { return true }
-  keys = db.attempts.all_with_key(it => it.by_exercise, (exercise_id, user.id)).reversed().keys()
-  keys.any(
-    key => db.attempts.read(key, stored => {
-      opened(user, stored) is some(tried)
-        and tried.outcome is not none
-        and tried.content.page == page
-    }) == true
-  )
+  keys = db.attempts.all_with_key(it => it.by_exercise, (exercise_id, user.id)).keys()
+  prove every key in keys { is_own_at(db, user, key, exercise_id) }
+  prove every key: AttemptKey {
+    if is_own_at(db, user, key, exercise_id) { keys.has(key) }
+  }
+
+  keys.any(key => ended_on(db, user, key, page))
+}
+
+fn ended_on(db: State, user: User, key: AttemptKey, page: PretendPage) -> Bool {
+  db.attempts.read(key, stored => {
+    opened(user, stored) is some(tried) and tried.outcome is not none and tried.content.page == page
+  }) == true
+}
+
+spec fn is_own_at(db: State, user: User, key: AttemptKey, exercise_id: Str) -> Bool {
+  db.attempts.row(key) is some(stored)
+    and stored.owner == user.id
+    and opened(user, stored)?.exercise_id == exercise_id
+}
+
+pub spec fn has_ended_on(db: State, user: User, exercise_id: Str, page: PretendPage) -> Bool {
+  any key: AttemptKey {
+    is_own_at(db, user, key, exercise_id)
+      and db.attempts.row(key) is some(stored)
+      and opened(user, stored) is some(tried)
+      and tried.outcome is not none
+      and tried.content.page == page
+  }
 }
 
 // A learner's attempts at one exercise, oldest first. `describe` is given each with its number.

@@ -48,7 +48,11 @@ table skill_of(move: Move) -> Skill? {
 }
 
 // How many of a route's moves are that skill's jumps.
-pub fn uses_in(route: [Move], skill: Skill) -> Int { route.count(move => skill_of(move) == skill) }
+pub fn uses_in(route: [Move], skill: Skill) -> Int {
+  claim result == times_used(route, skill)
+
+  route.count(move => skill_of(move) == skill)
+}
 
 // The sum of the tallies of one skill's jumps.
 pub data Total { skill: Skill, taken: Int, missed: Int }
@@ -256,6 +260,10 @@ spec fn counts_towards(jump: Move, skill: Skill) -> Bool {
     :previous_field => jump is :previous_field
     :next_field => jump is :next_field
   }
+}
+
+pub spec fn times_used(route: [Move], skill: Skill) -> Int {
+  route.count(move => counts_towards(move, skill))
 }
 
 pub spec fn times_taken(tallies: [Tally], skill: Skill) -> Int {

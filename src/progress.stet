@@ -45,6 +45,10 @@ export query my_exercises(user: User, db: State) -> List<Offer> {
 }
 
 pub fn record_of(db: State, user: User, learner_id: Str) -> Record {
+  claim succeeds and every named in result.suggestions {
+    any skill: Skill { suggestions.is_true(db, user, skill, named) }
+  }
+
   attempts = access.attempts_by(db, user, learner_id, (number, tried) => {
     AttemptRow {
       number,

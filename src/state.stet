@@ -4,6 +4,7 @@ import server/members
 import server/private_rows { Private }
 import server/saved_state
 import server/store
+import ../share/moves { Move }
 import ../share/pretend_page { PretendPage }
 import ../share/shortest
 import ./attempt { Attempt, max_daily_attempts }
@@ -25,18 +26,36 @@ pub data Content { title: Title, instructions: Instructions, page: PretendPage }
 
 pub data Exercise { author_id: Text, content: Content, is_published: Bool = false }
 
-// A skill that a published exercise trains, and how often its shortest route uses it. The count is
-// negated, so that the most come first. With this, a report needn't search every page.
+// A skill that a published exercise trains, and how often its shortest route uses it. With this, a
+// report needn't search every page.
 pub data ExerciseIndexes { by_training: store.Index<(Int, Int)> }
 
 pub ExerciseIndexes is store.Indexes<Text, Exercise> {
   fn add_keys(edit self, _id: Text, exercise: Exercise) {
+    spec suggested = shortest.route(exercise.content.page)
+    claim every key: (Int, Int) {
+      @by_training.has(key)
+        == ((old @by_training).has(key)
+          or (exercise.is_published and is_key_among(Skill.all, suggested, key)))
+    }
+
     if not exercise.is_published { return }
     route = shortest.route(exercise.content.page)
-    for skill in Skill.all {
+    for done, skill in Skill.all {
+      invariant every key: (Int, Int) {
+        @by_training.has(key)
+          == ((old @by_training).has(key) or is_key_among(Skill.all[..done], route, key))
+      }
+
       uses = habits.uses_in(route, skill)
-      if uses > 0 { @by_training.add((Int(skill), -uses)) }
+      if uses > 0 { @by_training.add((Int(skill), uses)) }
     }
+  }
+}
+
+spec fn is_key_among(skills: [Skill], route: [Move], key: (Int, Int)) -> Bool {
+  key.1 > 0 and any skill in skills {
+    key.0 == Int(skill) and key.1 == habits.times_used(route, skill)
   }
 }
 
