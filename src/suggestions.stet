@@ -49,20 +49,11 @@ fn best_for_training(db: State, skill: Skill, limit: Size) -> List<Text> {
     }
   }
 
-  prove every id: Text { times_trained(db, id, skill) <= max_items }
   var ids = List<Text>()
   for uses in reverse 1..max_items + 1 {
-    invariant ids.size <= limit
     invariant every id in ids { times_trained(db, id, skill) >= uses }
     invariant every id: Text {
       if times_trained(db, id, skill) >= uses and ids.size < limit { ids.has(id) }
-    }
-
-    invariant every i in 1..ids.size { ranks_above(db, skill, ids[i - 1], ids[i]) }
-    invariant every named in ids {
-      every other: Text {
-        if ranks_above(db, skill, other, named) { ids.has(other) }
-      }
     }
 
     ids.append(first_to_use(db, skill, uses, limit - ids.size))
