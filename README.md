@@ -4,6 +4,7 @@ Blind learners practice moving through pretend web pages by headings, heading le
 
 - **A tutor** types a page with one item on each line, picks its target, and chooses which jumps are allowed. They see which jumps each learner neglects, and can watch a route as it's made.
 - **A learner** moves by labeled buttons, or by NVDA's keys, and their screen reader says where they landed. On finishing or giving up, they get their count, a shortest route in words, and the shortcuts that they passed.
+- **Both** are told which exercises train each neglected jump, and how much of the shortest route that jump makes up. A learner only gets those figures for an exercise that they've finished or given up, as it stands now.
 
 A first try isn't always a first sight of the page, since the learner may have met it in a copy of the exercise.
 
@@ -45,6 +46,12 @@ The proofs are about calls that return. They trust Stet's store and its sign-in,
 - A habit adds up the tallies of the attempts that were picked, all of which are that learner's, have ended, and took or missed a shortcut. The jumps by level count towards the two habits by level, one for each direction, and towards no other. A habit is "neglected" exactly when more were missed than taken.
 - An attempt that neither took nor missed a shortcut takes none of the places. One that did isn't passed over while a place is free. That there are 20 places and they go to the latest, that each is added up once, and that each report asks for the right learner, is only tested.
 
+**Suggested exercises** (src/suggestions.stet, src/progress.stet)
+- Every exercise that a learner's record suggests is published, and its shortest route uses that jump. Its figures are that route's true count and length. The jumps by level count together, one total for each direction, and never as Next heading or Previous heading.
+- The figures are sent exactly when the reader is a tutor, or has ended an attempt of their own at that exercise, on the page that it has now. A title and its place are sent either way, and hint at the route (NOTES.md).
+- The exercises that are picked for a jump are the three that use it most often, or all if there are fewer, in that order, with ties in the order of their ids. That this is the order they were written in, and that a record has these for just its neglected jumps, is only tested.
+- The queries that give them can't change what's saved, which the compiler checks. That the screens start nothing until a title is pressed is only tested.
+
 **Accounts** (src/main.stet, src/people.stet)
 - No route or job adds an account, except by saving an invitation or by adding the admin from the settings. The claims name each way to add one that Stet's library has today, so a new way needs a new line.
 - An invitation is saved only if the caller is a tutor or an admin.
@@ -60,9 +67,9 @@ The proofs are about calls that return. They trust Stet's store and its sign-in,
 - The proofs don't cover attempts that another release saved. Before it serves, a release checks that those stop at their targets and have a true "reached" and `fewest`, and it won't start otherwise. So a change to where moves land has to allow for older attempts (`stet doc STORE-RULES.invariants`).
 
 ## What's only tested
-- That no other reply, such as a list of exercises or a record of habits, gives away the page ahead or another learner's route (src/access.tests). Nothing checks what a reply's timing gives away.
+- That no other reply, such as a list of exercises or a record of habits, gives away the page ahead or another learner's route (src/access.tests), beyond which exercises are suggested and in what order. Nothing checks what a reply's timing gives away.
 - That the whole server agrees with a plain model, on generated pages, routes, edits and restarts (src/model.tests).
-- All that the screens show, say and send, including the route in words, the reports, the keys and where the focus goes. Keyboards other than a US one are only tested with made-up key events.
+- All that the screens show, say and send, including the route in words, the reports, the lines of suggestions, the keys and where the focus goes. Keyboards other than a US one are only tested with made-up key events.
 - Reading a page and its levels from text, refusing a target that reads like another item, and accepting an invitation and signing in.
 - That data from before invitations, or from before levels, still opens, with its accounts, routes, results and habits (test/older_data.py).
 - Outdated windows, quick and simultaneous presses, lost replies, crashes, the largest page and a long history.
@@ -88,6 +95,7 @@ For a hosting service, run `stet release --verify --target x86_64-linux-gnu` and
 - HOST=0.0.0.0 serves other machines, and PORT is 8080 by default. HOSTS lists the names that people call it by, separated by commas, such as notes.example.com or a router's nas.lan or nas.fritz.box. The server refuses any other, apart from an address or a local name such as localhost.
 - STET_BEHIND_PROXY=https says that a proxy in front of it handles TLS. With no proxy, as on a local network, set it to `none`. Passwords and cookies then travel unencrypted.
 - DATA is the folder that it saves in, which has to be on a disk that lasts. After the first start, set DATA_THERE=1, so that it won't start empty if that disk is missing. Back it up with `out/backup --from FOLDER --to NEW_FOLDER`, and never with cp. A release from before heading levels can't start on what a later one has saved, so take a backup before that upgrade.
+- Each start works out every published exercise's shortest route, which took about a second for 1,000 of the largest.
 - STET_MEMORY limits its memory, as in 2G. Each attempt stays there for good, with its own copy of its page: about 1 KB for a sample, and over 100 KB for the largest page. Nothing more is saved once it's three quarters full.
 - ADMIN_EMAIL and ADMIN_PASSWORD add an admin. Use an address that's yours, since its mail can reset the password. If no admin can sign in, a new address adds another.
 - SMTP is the mail relay's HOST:PORT, and SMTP_LOGIN is user:password@HOST if it needs a login. MAIL_FROM is the sender's address, and SITE_URL is where a mail's links lead. Without mail, nobody can be invited.
