@@ -21,7 +21,7 @@ It's written in Stet. The tests and `stet run --watch` need Node 22.15 or later,
 Sign in as that admin, and under Exercises write one or publish the six samples. Everyone else needs an invitation. Under People, tutors invite and disable learners, who choose a password by a mailed link. `stet run` prints the mail. Admins also give out roles, and can demote or disable each other.
 
 ## What's proved
-The proofs are about calls that return. They trust Stet's store and its sign-in, and stop at the values that the server sends.
+The proofs are about calls that return. They trust Stet's store and its sign-in, and stop at the values that the server sends. So what a screen shows of those, and what it sends back, is only tested.
 
 **Moves and routes** (share/moves.stet, share/shortest.stet, src/levels_off.stet)
 - A move lands on the nearest item of its kind in its direction. If there's none, a jump goes on from the other end exactly when wrapping is on. A move that finds nothing stays put.
@@ -30,41 +30,45 @@ The proofs are about calls that return. They trust Stet's store and its sign-in,
 - With all levels off, two pages that differ only in their headings' levels have the same landings and the same shortest route, and any route takes and misses the same shortcuts on both.
 
 **Practice** (src/practice.stet, src/attempt_view.stet)
-- A start that's accepted gives the number of the caller's own attempt that's under way at that exercise. That it's accepted when it should be is only tested.
-- A press is accepted exactly when the caller's attempt is under way, the screen had seen every earlier move, the move is switched on, and there's room for it. It saves that move, and says truly whether it reached the target. Giving up is accepted exactly when the first two hold. Neither changes any other attempt.
-- A learner can read each of their attempts, and is shown the one that they asked for. The trail has the item that each move landed on, and no other. The view has its review, with the page and that shortest route, exactly when the attempt has ended. Its score has no shortest length before then.
+- Starting an exercise leads to the learner's own attempt that's under way there. That a start isn't wrongly refused is only tested.
+- A move is accepted exactly when the learner's attempt is under way, their screen had seen every earlier move, the move is switched on, and they've made fewer than 1,000. It's then saved, and the reply says truly whether it reached the target.
+- Giving up is accepted exactly when the attempt is under way and the screen had seen every move. Neither it nor a move changes any other attempt.
+- A learner can read each of their attempts, and gets the one that they asked for. It lists the item that each move landed on. It comes with the whole page and the shortest route once it has ended, and not before. Nor does its score give the shortest length before then.
 
-**What's saved, whatever mutation is called** (src/state.stet)
+**What's saved, whichever call saves it** (src/state.stet)
 - Only tutors write exercises, and only its author or an admin changes one.
-- No exercise is saved as published unless its target passes the check for items that sound the same. Which items do is only tested.
-- Only its learner changes an attempt. It keeps its page and its earlier moves, grows by one move at most, and never changes once it has ended. None is started while that learner has another under way at the same exercise, or after they've started 500 in 24 hours.
-- An attempt is "reached" exactly when its route ends on the target, and no move is made after that. Its `fewest` is the shortest route's length, its tallies are those of its own route, and it records when it ended.
+- An exercise is published only if it passes the check that no other item reads the same as its target. The check itself is only tested, and misses some pairs, such as "Hours—Saturday" and "Hours — Saturday" (REVIEWS.md).
+- Only its learner changes an attempt. It keeps its page and its earlier moves, grows by one move at a time, and never changes once it has ended.
+- A learner can't start an attempt while they have another under way at that exercise, or after they've started 500 in 24 hours.
+- An attempt is "reached" exactly when its route ends on the target, and no move is made after that. One that has ended is saved with the true shortest length, the shortcuts that it took and missed, and the time.
 
 **Habits** (src/habits.stet, src/progress.stet)
-- A move is marked as taking or missing a shortcut exactly when it did, as NOTES.md defines that. Each shortcut counts once in an attempt, and isn't missed if it was ever taken.
+- A move is marked as taking or missing a shortcut exactly when it did, as NOTES.md defines that. An attempt counts the same jump to the same item once, and not as missed if it was ever taken as a shortcut.
 - No jump is missed if it was switched off, or on a route that was as short as can be.
-- A habit adds up the tallies of the attempts that were picked, all of which are that learner's, have ended, and took or missed a shortcut. The jumps by level count towards the two habits by level, one for each direction, and towards no other. A habit is "neglected" exactly when more were missed than taken.
-- An attempt that neither took nor missed a shortcut takes none of the places. One that did isn't passed over while a place is free. That there are 20 places and they go to the latest, that each is added up once, and that each report asks for the right learner, is only tested.
+- Habits come from the learner's last 20 attempts to end that took or missed a shortcut. Each that's picked is theirs, has ended and took or missed one, and no such attempt is left out while there's room. That 20 are picked, and that they're the latest, is only tested.
+- The shortcuts of the attempts that are added up give each habit its true totals, and it's "neglected" exactly when more were missed than taken. The jumps by level share two habits, one for each direction, and count towards no other.
+- Picking and adding up are proved separately. That a report adds up just the picked attempts, once each and for the right learner, is only tested.
 
 **Suggested exercises** (src/suggestions.stet, src/progress.stet)
-- Every exercise that a learner's record suggests is published, and its shortest route uses that jump. Its figures are that route's true count and length. The jumps by level count together, one total for each direction, and never as Next heading or Previous heading.
-- The figures are sent exactly when the reader is a tutor, or has ended an attempt of their own at that exercise, on the page that it has now. A title and its place are sent either way, and hint at the route (NOTES.md).
-- The exercises that are picked for a jump are the three that use it most often, or all if there are fewer, in that order, with ties in the order of their ids. That this is the order they were written in, and that a record has these for just its neglected jumps, is only tested.
-- The queries that give them can't change what's saved, which the compiler checks. That the screens start nothing until a title is pressed is only tested.
+- Every exercise that's suggested for a jump is published, and its shortest route uses that jump. Its figures, as in "3 of 5 moves", are true of that route. The jumps by level count together, as in habits.
+- The figures are sent exactly when the reader is a tutor, or has finished or given up that exercise as its page stands now. Its title and its place in the line are sent either way, and hint at the route (NOTES.md).
+- The three exercises that use a jump most often are picked, in that order, or all if there are fewer. That ties go to the first written, and that these are suggested for just the neglected jumps, is only tested.
+- Reading the suggestions can't change what's saved, which the compiler checks.
 
 **Accounts** (src/main.stet, src/people.stet)
-- No route or job adds an account, except by saving an invitation or by adding the admin from the settings. The claims name each way to add one that Stet's library has today, so a new way needs a new line.
-- An invitation is saved only if the caller is a tutor or an admin.
+- An account is added only by an invitation, or as the admin that the settings name. This rules out each other way that Stet's library has today, so a new way needs a new claim.
+- Only a tutor or an admin can invite anyone. That only an admin gives out roles, and who may disable whom, is only tested.
 
 **Secrets** (src/secrecy.stet, src/access.stet)
-- Whether a press or a give-up is refused, and in what words, doesn't depend on the page's items or its target.
-- An attempt that's under way looks the same on any two pages that have the same target item and jumps, and have sounded the same so far.
-- Another learner's attempts make no difference to the reply when someone reads their own attempt, presses or gives up.
-- The only function that queries can open a saved attempt with does so just for its learner and for tutors.
+- Whether a move or giving up is refused, and in what words, doesn't depend on the page's items or its target.
+- An attempt that's under way gives away nothing that lies ahead. It looks the same on any two pages that have the same target and jumps, and have sounded the same so far.
+- Other learners' attempts make no difference to the reply when someone reads their own attempt, moves or gives up.
+- A saved attempt is opened only for its learner and for tutors.
+- That learners can't read a page from the tutors' screens, and that no other reply gives a secret away, is only tested.
 
 ## What's checked as it runs
 - The rules under "What's saved" are also checked at every change. So is one that isn't proved: only a tutor sets someone else's name.
-- The proofs don't cover attempts that another release saved. Before it serves, a release checks that those stop at their targets and have a true "reached" and `fewest`, and it won't start otherwise. So a change to where moves land has to allow for older attempts (`stet doc STORE-RULES.invariants`).
+- The proofs don't cover attempts that another release saved. Before it serves, a release checks that those stop at their targets and have a true "reached" and shortest length, and it won't start otherwise. So a change to where moves land has to allow for older attempts (`stet doc STORE-RULES.invariants`).
 
 ## What's only tested
 - That no other reply, such as a list of exercises or a record of habits, gives away the page ahead or another learner's route (src/access.tests), beyond which exercises are suggested and in what order. Nothing checks what a reply's timing gives away.
