@@ -131,10 +131,11 @@ fn School.id_of(self, title: Str) -> Text {
   copy (rows.first_where(it => it.title == title) else panic("not listed")).id
 }
 
-// The learner has finished every exercise once, by Next item alone.
-fn after_stepping(tutor: TestClient, name: Str) -> School {
+// The learner has finished every exercise once, or `only` these, by Next item alone.
+fn after_stepping(tutor: TestClient, name: Str, only: List<Text> = []) -> School {
   (learner, learner_id) = invited(name)
   for row in tutor.send(Server.exercises.list()) {
+    if not (only.is_empty() or only.has(row.title)) { continue }
     target = tutor.send(Server.exercises.sheet(row.id)).exercise.page.target
     _ = walk(learner, row.id, List.filled(target, Move.next_item))
   }
@@ -142,10 +143,10 @@ fn after_stepping(tutor: TestClient, name: Str) -> School {
   School { tutor, learner, learner_id }
 }
 
-fn after_samples() -> School {
+fn after_samples(only: List<Text> = []) -> School {
   tutor = signed_in("admin")
   tutor.send(Server.exercises.add_samples())
-  after_stepping(tutor, "ann")
+  after_stepping(tutor, "ann", only: only)
 }
 
 const sample_lines: List<Text> = [
@@ -166,6 +167,48 @@ test "both screens have a line for each neglected jump, in the sentence's order"
         "Worth practicing: Next heading, Next field, Next heading by level, Previous link and Next link."
       )
     }
+  })
+}
+
+test "a learner's lines name an exercise only once she has finished it or given it up"
+    with scenarios, test_tabs {
+  play(() => {
+    school = after_samples(only: ["The town library", "Lentil soup"])
+    own: List<Text> = [
+      "Next heading: The town library (3 of 5 moves).",
+      "Next field: Lentil soup (1 of 3 moves).",
+    ]
+    expect lines(school.own_screen()) == own and lines(school.tutors_screen()) == sample_lines[..2]
+
+    refill_id = school.id_of("A prescription refill")
+    number = walk(school.learner, refill_id, [])
+    expect lines(school.own_screen()) == own
+
+    school.learner.send(Server.practice.give_up(number, 0))
+    expect lines(school.own_screen()) == [own[0], sample_lines[1]]
+    _ = walk(school.learner, refill_id, [:next_item])
+    expect lines(school.own_screen()) == [own[0], sample_lines[1]]
+  })
+}
+
+test "exercises that a learner hasn't ended take none of his three places"
+    with scenarios, test_tabs {
+  play(() => {
+    tutor = signed_in("admin")
+    for title in ["Bank form", "Test form", "Tax form"] {
+      _ = publish(tutor, Details { ..form(title, 4), target: "field: Box 3" })
+    }
+
+    short = Details { ..form("Short form", 2), target: "field: Box 1" }
+    id = publish(tutor, short)
+    school = after_stepping(tutor, "bo", only: ["Short form"])
+    expect lines(school.own_screen()) == ["Next field: Short form (2 of 2 moves)."]
+    expect lines(school.tutors_screen()) == [
+      "Next field: Bank form (4 of 4 moves), Test form (4 of 4 moves) and Tax form (4 of 4 moves).",
+    ]
+
+    rewrite(tutor, id, Details { ..short, target: "field: Box 0" })
+    expect lines(school.own_screen()) == ["Next field: no exercise to suggest."]
   })
 }
 
