@@ -78,17 +78,17 @@ test "a move tells a learner no more than where it landed" with scenarios {
   )
 }
 
-// Both pages train the jumps that Ann neglects, but not as often, and their routes differ in
-// length.
-test "a suggestion doesn't tell a learner how far the target is" with scenarios {
+// The first page takes Next heading less often than the one that Ann has finished, and Next link
+// once. The second takes Next heading more often, and Next link never.
+test "suggestions tell a learner nothing about a page that she hasn't ended" with scenarios {
   set_time_limit(5m)
   is_under_way = each(false, true)
   two_worlds.run(
     play,
     worlds => {
       (tutor, ann) = (signed_in("admin"), joined("ann"))
-      id = publish(tutor, library)
-      _ = walk(ann, id, List.filled(9, Move.next_item))
+      (id, finished_id) = (publish(tutor, library), publish(tutor, library))
+      for each_id in [id, finished_id] { _ = walk(ann, each_id, List.filled(9, Move.next_item)) }
       _ = worlds.secretly_either(
         owner: tutor,
         outsiders: [ann, anonymous()],
@@ -96,12 +96,12 @@ test "a suggestion doesn't tell a learner how far the target is" with scenarios 
         () => rewrite(
           tutor,
           id,
-          "l: Home\nl: Map\nh: News\nl: Fair\nl: Talks\nh: Loans\nt: Free\nl: Renew",
+          "l: Home\nh: News\nl: Fair\nl: Talks\nh: Map\nl: Bus\nl: Car\nh: Loans\nl: Renew",
         ),
       )
       if is_under_way { _ = walk(ann, id, []) }
-      expect ann.send(Server.progress.my_record()).suggestions.map(it => it.jump)
-        == ["Next heading", "Next link"]
+      expect ann.send(Server.progress.my_record()).suggestions.map(it => (it.jump, it.exercise_id))
+        == [("Next heading", finished_id), ("Next link", finished_id)]
       try_to_add_exercise(ann)
       accept_invitations(ann)
     },

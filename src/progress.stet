@@ -5,6 +5,7 @@ import ../share/recent { recent_attempts }
 import ./access
 import ./attempt { Attempt, Outcome }
 import ./habits { Skill, Total }
+import ./roles { Role }
 import ./state { State }
 import ./suggestions { Suggestion }
 
@@ -47,6 +48,13 @@ export query my_exercises(user: User, db: State) -> List<Offer> {
 pub fn record_of(db: State, user: User, learner_id: Str) -> Record {
   claim succeeds and every named in result.suggestions {
     any skill: Skill { suggestions.is_true(db, user, skill, named) }
+  }
+
+  // Being named tells of an exercise's route, so a learner reads only of routes that she has seen.
+  claim succeeds and every named in result.suggestions {
+    user.role >= Role.tutor.rank()
+      or (db.exercises.row(named.exercise_id) is some(saved)
+        and access.has_ended_on(db, user, named.exercise_id, saved.content.page))
   }
 
   attempts = access.attempts_by(db, user, learner_id, (number, tried) => {

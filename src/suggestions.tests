@@ -1,14 +1,18 @@
 import calls { Edit }
 import test_tabs { BrowserTab, css }
+import server/backend
+import server/private_rows { Private }
 import server/scenarios { TestClient, becomes_true, kill }
 import ../share/moves { Move }
-import ../share/pretend_page { Jumps }
+import ../share/pretend_page { DrawnPage, Jumps, PretendPage }
 import ./account { joined, signed_in }
+import ./attempt { Attempt }
 import ./exercises { Details, as_seen, publish }
 import ./main { play }
 import ./people { invited }
 import ./practice { walk }
 import ./progress
+import ./state { Content, Exercise }
 
 // Its shortest route is Next field so many times, and then Next item.
 fn form(title: Str, fields: Int) -> Details {
@@ -111,6 +115,43 @@ test "a tutor who practices gets every figure, but no draft" with scenarios {
     _ = publish(tutor, form("Second", 2))
     expect suggested(tutor) == ["Second 2/3"]
   })
+}
+
+// ## Whatever the pages
+
+type FewPages = List<DrawnPage> where it.size <= 5
+
+fn published(page: PretendPage) -> Exercise {
+  content = Content { title: "Drawn", instructions: "", page }
+  Exercise { author_id: "tess", content, is_published: true }
+}
+
+// Ann has finished an exercise with each of these pages, by Next item alone.
+fn after_finishing(pages: [DrawnPage]) -> State {
+  var db = State {}
+  for index, drawn in pages {
+    (exercise_id, exercise) = ("{index} finished", published(drawn.page()))
+    var tried = Attempt { exercise_id, content: exercise.content, started: Moment.epoch() }
+    for done in 0..exercise.content.page.target {
+      tried = tried.after_move(done, :next_item, tried.started)
+    }
+
+    db.exercises.insert(exercise_id, exercise)
+    db.attempts.insert(("ann", index + 1), Private("ann", tried))
+  }
+
+  db
+}
+
+test "pages that a learner hasn't ended make no difference to her record" (
+  finished: FewPages,
+  unseen: FewPages,
+) {
+  var db = after_finishing(finished)
+  ann = backend.fake_user("ann")
+  before = progress.my_record(ann, db)
+  for index, drawn in unseen { db.exercises.insert("{index}", published(drawn.page())) }
+  expect progress.my_record(ann, db) == before
 }
 
 // ## On the screens
