@@ -1,7 +1,7 @@
 # Notes
 
 ## Open questions
-- May a learner see the figures of a suggested exercise that they haven't finished? "3 of 5 moves" is the shortest route's length, which a rule below withholds until they finish or give up. So for now "Your progress" gives such an exercise's title alone, in its usual place. Being named still hints that its route uses that jump, and its place hints how often. If that's too much, those exercises would have to be left out of a learner's lines.
+None.
 
 ## Rules that must always hold
 Who may see and do what:
@@ -28,6 +28,7 @@ Practice:
 - Nobody is said to have missed a jump that they didn't have, or any jump on a route that was as short as can be.
 - An attempt that neither took nor missed a shortcut never changes anyone's habits.
 - Every exercise that's suggested for a jump is published, and its shortest route uses that jump as often as the line says.
+- A learner's suggestions tell them nothing about the shortest route of a page that they haven't finished or given up.
 - Reading the suggestions starts no attempt and changes no habit.
 - Data that was saved before headings had levels still opens. Its exercises and attempts, ended or under way, have all levels off, and keep their moves, results and habits.
 
@@ -45,7 +46,8 @@ Practice:
 - A jump is a *shortcut* where it starts a shortest route to the target, and neither Next item nor Previous item does.
 - A learner *neglects* a jump if they missed more of its shortcuts than they took, over the last 20 of their attempts to end that took or missed at least one shortcut, or all of those if there are fewer. Any other attempt still shows in their history, and counts as a try, as a first or best try, and towards the day's limit.
 - Under "Worth practicing", each neglected jump has a line, in that sentence's order, which suggests up to three published exercises that *train* it, or says "no exercise to suggest". An exercise, as it stands now, trains a jump if its suggested shortest route uses it. Levels count together, as in habits. Those that use the jump most often come first, and ties go in the order that they were written.
-- A suggestion's figures, as in "1 of 3 moves", are how many of that route's moves are the jump, and how many it has. Tutors always get them. A learner gets them once they've finished or given up that exercise with the items, target and jumps that it has now, and keeps them while they try again. An attempt at a copy doesn't count.
+- A suggestion's figures, as in "1 of 3 moves", are how many of that route's moves are the jump, and how many it has.
+- A learner's own lines name only exercises that they've finished or given up with the items, target and jumps that those have now, and go on naming them during another try. The rest take none of the three places. An attempt at a copy doesn't count. A tutor's lines are picked from all that are published.
 - On "Your progress", a suggested title starts or continues an attempt. On a tutor's screen for a learner, it leads to the exercise.
 - Shortcuts are judged with the whole page known, so sensible exploring can count as a miss. The figures are for a tutor to read, and aren't a grade.
 - A learner may try again after seeing the answer. Those tries count towards their habits too, so the tutor is shown each learner's first try beside their best.

@@ -4,7 +4,7 @@ Blind learners practice moving through pretend web pages by headings, heading le
 
 - **A tutor** types a page with one item on each line, picks its target, and chooses which jumps are allowed. They see which jumps each learner neglects, and can watch a route as it's made.
 - **A learner** moves by labeled buttons, or by NVDA's keys, and their screen reader says where they landed. On finishing or giving up, they get their count, a shortest route in words, and the shortcuts that they passed.
-- **Both** are told which exercises train each neglected jump, and how much of the shortest route that jump makes up. A learner only gets those figures for an exercise that they've finished or given up, as it stands now.
+- **Both** are told which exercises train each neglected jump, and how much of the shortest route that jump makes up. A learner is only told of exercises that they've finished or given up, as those stand now.
 
 A first try isn't always a first sight of the page, since the learner may have met it in a copy of the exercise.
 
@@ -51,8 +51,8 @@ The proofs are about calls that return. They trust Stet's store and its sign-in,
 
 **Suggested exercises** (src/suggestions.stet, src/progress.stet)
 - Every exercise that's suggested for a jump is published, and its shortest route uses that jump. Its figures, as in "3 of 5 moves", are true of that route. The jumps by level count together, as in habits.
-- The figures are sent exactly when the reader is a tutor, or has finished or given up that exercise as its page stands now. Its title and its place in the line are sent either way, and hint at the route (NOTES.md).
-- The three exercises that use a jump most often are picked, in that order, or all if there are fewer. That ties go to the first written, and that these are suggested for just the neglected jumps, is only tested.
+- A learner is only suggested exercises that they've finished or given up, as their pages stand now. A tutor may be suggested any.
+- Of those, the three that use a jump most often are picked, in that order, or all if there are fewer. So no other exercise takes a place or changes the order. That ties go to the first written, and that these are suggested for just the neglected jumps, is only tested.
 - Reading the suggestions can't change what's saved, which the compiler checks.
 
 **Accounts** (src/main.stet, src/people.stet)
@@ -71,7 +71,7 @@ The proofs are about calls that return. They trust Stet's store and its sign-in,
 - The proofs don't cover attempts that another release saved. Before it serves, a release checks that those stop at their targets and have a true "reached" and shortest length, and it won't start otherwise. So a change to where moves land has to allow for older attempts (`stet doc STORE-RULES.invariants`).
 
 ## What's only tested
-- That no other reply, such as a list of exercises or a record of habits, gives away the page ahead or another learner's route (src/access.tests), beyond which exercises are suggested and in what order. Nothing checks what a reply's timing gives away.
+- That no other reply, such as a list of exercises or a record of habits, gives away the page ahead or another learner's route (src/access.tests). Nothing checks what a reply's timing gives away.
 - That the whole server agrees with a plain model, on generated pages, routes, edits and restarts (src/model.tests).
 - All that the screens show, say and send, including the route in words, the reports, the lines of suggestions, the keys and where the focus goes. Keyboards other than a US one are only tested with made-up key events.
 - Reading a page and its levels from text, refusing a target that reads like another item, and accepting an invitation and signing in.

@@ -54,7 +54,20 @@ test "a list of exercises doesn't hold their pages" {
 
 test "suggestions hold neither the exercises' pages nor the attempts'" {
   var db = long_history()
+  ended = Attempt {
+    exercise_id: "",
+    content: largest_exercise().content,
+    started: Moment.epoch(),
+  }.given_up(0, Moment.epoch())
+
   for number in 1..=100 { db.exercises.insert("more {number}", largest_exercise()) }
+  for number in 97..=100 {
+    db.attempts.insert(("ann", number + 5), Private("ann", Attempt {
+      ..ended,
+      exercise_id: "more {number}",
+    }))
+  }
+
   began = Attempt {
     exercise_id: "deleted",
     content: largest_exercise().content,
@@ -71,8 +84,7 @@ test "suggestions hold neither the exercises' pages nor the attempts'" {
 
   ann = backend.fake_user("ann")
   record = tasks.isolated(limits: little_memory, () => progress.my_record(ann, db))
-  expect record.suggestions.map(it => it.exercise_id) == ["largest", "more 1", "more 10"]
-  expect record.suggestions.all(it => it.figures is none)
+  expect record.suggestions.map(it => it.exercise_id) == ["more 100", "more 97", "more 98"]
 }
 
 test "an attempt that was saved without the time of its end counts from when it began" {

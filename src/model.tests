@@ -13,7 +13,6 @@ import ./people { id_of }
 import ./practice
 import ./progress { Record, Score }
 import ./reports
-import ./suggestions { Suggestion }
 
 // ## The model
 
@@ -285,9 +284,7 @@ fn Learner.compare_reports(self, tutor: TestClient, published: Page?) {
   record = @client.send(Server.progress.my_record())
   for_tutor = tutor.send(Server.reports.learner(@id)).record
   has_seen_answer = @tries.any(it => it.has_ended and it.page.details() == published?.details())
-  untold = for_tutor.suggestions.map(it => Suggestion { ..it, figures: none })
-  expect record
-    == if has_seen_answer { for_tutor } else { Record { ..for_tutor, suggestions: untold } }
+  expect record == if has_seen_answer { for_tutor } else { Record { ..for_tutor, suggestions: [] } }
   expect tutor.send(Server.reports.learners()).first_where(it => it.id == @id)?.habits
     == record.habits
   expect record.attempts.reversed().map(it => it.score) == @tries.map(it => it.score())
@@ -303,9 +300,8 @@ fn Learner.compare_reports(self, tutor: TestClient, published: Page?) {
   }
 
   neglected = record.habits.filter(it => it.standing is :neglected).map(it => it.jump)
-  expect for_tutor.suggestions.map(
-    it => (copy it.jump, it.figures?.uses else 0, it.figures?.moves else 0)
-  ) == (published?.trains(neglected) else [])
+  expect for_tutor.suggestions.map(it => (copy it.jump, it.figures.uses, it.figures.moves))
+    == (published?.trains(neglected) else [])
 
   for index, tried in @tries {
     shown = @client.send(Server.practice.my_attempt(index + 1))

@@ -28,10 +28,12 @@ fn after_first_form(tutor: TestClient) -> (TestClient, Text) {
 }
 
 fn suggested(user: TestClient) -> List<Text> {
-  user.send(Server.progress.my_record()).suggestions.map(it => match it.figures {
-    some(figures) => "{it.title} {figures.uses}/{figures.moves}"
-    none => it.title
-  })
+  user.send(Server.progress.my_record()).suggestions
+    .map(it => { "{it.title} {it.figures.uses}/{it.figures.moves}" })
+}
+
+fn give_up_at_once(learner: TestClient, id: Str) {
+  learner.send(Server.practice.give_up(walk(learner, id, []), 0))
 }
 
 fn rewrite(tutor: TestClient, id: Str, details: Details) {
@@ -46,27 +48,28 @@ test "the three that use a jump most are suggested, and ties go to the first wri
     (ann, first_id) = after_first_form(tutor)
     _ = tutor.send(Server.exercises.add(form("Draft", 9)))
     for (title, fields) in [("Zoo", 2), ("Bank", 2), ("Tax", 10), ("Art", 2)] {
-      _ = publish(tutor, form(title, fields))
+      give_up_at_once(ann, publish(tutor, form(title, fields)))
     }
 
-    expect suggested(ann) == ["Tax", "Zoo", "Bank"]
+    expect suggested(ann) == ["Tax 10/11", "Zoo 2/3", "Bank 2/3"]
     rewrite(tutor, first_id, form("First", 2))
-    expect suggested(ann) == ["Tax", "First", "Zoo"]
+    give_up_at_once(ann, first_id)
+    expect suggested(ann) == ["Tax 10/11", "First 2/3", "Zoo 2/3"]
     kill()
     scenarios.start([])
-    expect suggested(ann) == ["Tax", "First", "Zoo"]
+    expect suggested(ann) == ["Tax 10/11", "First 2/3", "Zoo 2/3"]
   })
 }
 
-test "a learner gets an exercise's figures on ending an attempt, and keeps them in the next"
+test "an exercise is suggested once the learner ends an attempt at it, and during the next"
     with scenarios {
   play(() => {
     tutor = signed_in("admin")
     ((ann, _), id) = (after_first_form(tutor), publish(tutor, form("Second", 2)))
     _ = walk(joined("bo"), id, [:next_field, :next_field, :next_item])
-    expect suggested(ann) == ["Second", "First 1/2"]
+    expect suggested(ann) == ["First 1/2"]
     number = walk(ann, id, [:next_item])
-    expect suggested(ann) == ["Second", "First 1/2"]
+    expect suggested(ann) == ["First 1/2"]
     ann.send(Server.practice.give_up(number, 1))
     expect suggested(ann) == ["Second 2/3", "First 1/2"]
     _ = walk(ann, id, [])
@@ -74,7 +77,7 @@ test "a learner gets an exercise's figures on ending an attempt, and keeps them 
   })
 }
 
-test "a new page, target or jump withholds the figures again, but a new title doesn't"
+test "a new page, target or jump withholds the exercise again, but a new title doesn't"
     with scenarios {
   play(() => {
     tutor = signed_in("admin")
@@ -85,7 +88,7 @@ test "a new page, target or jump withholds the figures again, but a new title do
       Details { ..first, jumps: Jumps { wrap: true } },
     ] {
       rewrite(tutor, id, edited)
-      expect suggested(ann) == ["First"]
+      expect suggested(ann).is_empty()
     }
 
     rewrite(tutor, id, Details { ..first, title: "Renamed", instructions: "Go on." })
@@ -93,18 +96,18 @@ test "a new page, target or jump withholds the figures again, but a new title do
   })
 }
 
-test "an attempt that ends after an edit doesn't give the new page's figures" with scenarios {
+test "an attempt that ends after an edit doesn't bring up the new page" with scenarios {
   play(() => {
     tutor = signed_in("admin")
     (ann, id) = after_first_form(tutor)
     number = walk(ann, id, [])
     rewrite(tutor, id, form("First", 2))
     ann.send(Server.practice.give_up(number, 0))
-    expect suggested(ann) == ["First"]
+    expect suggested(ann).is_empty()
   })
 }
 
-test "a tutor who practices gets every figure, but no draft" with scenarios {
+test "a tutor who practices is suggested any exercise but a draft" with scenarios {
   play(() => {
     tutor = signed_in("admin")
     _ = walk(
@@ -300,7 +303,7 @@ test "an exercise that's unpublished or deleted isn't named" with scenarios, tes
   })
 }
 
-test "a copy is named once it's published, with figures only for the tutor"
+test "a published copy is named to the tutor, and to the learner once she has ended it"
     with scenarios, test_tabs {
   play(() => {
     school = after_samples()
@@ -313,9 +316,10 @@ test "a copy is named once it's published, with figures only for the tutor"
     expect lines(tutors)[0]
       == "Next heading: The town library (3 of 5 moves), Copy of The town library (3 of 5 moves) and The island ferry (2 of 3 moves)."
 
+    expect lines(school.own_screen()) == sample_lines
+    give_up_at_once(school.learner, copy_id)
     own = school.own_screen()
-    expect lines(own)[0]
-      == "Next heading: The town library (3 of 5 moves), Copy of The town library and The island ferry (2 of 3 moves)."
+    expect lines(own) == lines(tutors)
     click_title(own, "Copy of The town library")
     expect own.texts(css("h1, .said")) == ["Copy of The town library", "Top of the page."]
   })
@@ -333,7 +337,8 @@ test "an exercise is named for its route as it stands now" with scenarios, test_
     expected[2] = "Next heading by level: no exercise to suggest."
     expect lines(school.tutors_screen()) == expected
 
-    expected[0] = expected[0].replace(" (11 of 11 moves)", "")
+    expected[0] =
+      "Next heading: The town library (3 of 5 moves) and The island ferry (2 of 3 moves)."
     expect lines(school.own_screen()) == expected
   })
 }

@@ -49,8 +49,7 @@ def check_di():
         ("Next field", "not_needed", 0, 0),
     ]
 
-    assert [(it["jump"], it["title"], it.get("figures")) for it in record["suggestions"]] == [
-        ("Next heading", "The town library", None),
+    assert [(it["jump"], it["title"], it["figures"]) for it in record["suggestions"]] == [
         ("Next heading", "The island ferry", {"uses": 2, "moves": 3}),
         ("Next link", "The island ferry", {"uses": 1, "moves": 3}),
     ]

@@ -67,9 +67,7 @@ view SuggestionLine(jump: Str, suggested: [Suggestion], is_own: Bool) {
       } else {
         <a href="/exercises/{exercise.exercise_id}">{exercise.title}</a>
       }
-      if exercise.figures is some(figures) {
-        " ({figures.uses} of {words.move_count(figures.moves)})"
-      }
+      " ({exercise.figures.uses} of {words.move_count(exercise.figures.moves)})"
     }
     "."
   </li>
