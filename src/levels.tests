@@ -8,6 +8,7 @@ import ./exercises { Details, publish }
 import ./main { play }
 import ./practice { walk }
 import ./progress { rows_of }
+import ./samples
 
 const news = Details {
   title: "News",
@@ -203,5 +204,24 @@ test "a new exercise has all levels off, and each box switches on its own"
       css("main"),
       "Jumps by heading, link, field and heading level {level}, which",
     )
+  })
+}
+
+// These are the calls that a tab from before levels sends.
+test "a tab from before levels can neither move nor give up, until it's reloaded"
+    with scenarios, test_tabs {
+  play(() => {
+    (tutor, ann) = (signed_in("admin"), joined("ann"))
+    _ = walk(ann, publish(tutor, samples.all[5]), [])
+    pressed =
+      ann.post("/_calls/practice/press", `{"number":1,"moves_seen":0,"move":"next_heading"}`)
+    expect pressed.status() == 400
+    expect ann.post("/_calls/practice/give_up", `{"number":1,"moves_seen":0}`).status() == 400
+
+    tab = ann.open_tab("/attempts/1")
+    expect tab.texts(css("h1")) == ["The morning paper"]
+    expect speech(tab) == ["Top of the page.", "0 moves."]
+    for level in [2, 2, 2, 3, 3] { tab.click("Next heading level {level}") }
+    expect tab.texts(css("h1")) == ["Target reached in 5 moves. No route is shorter!"]
   })
 }
