@@ -47,10 +47,10 @@ test "a learner can't tell which route another took" with scenarios {
     _ = worlds.secretly_either(
       owner: ann,
       outsiders: [bo, anonymous()],
-      () => ann.post_call(Server.practice.press(1, 0, :next_heading)),
-      () => ann.post_call(Server.practice.press(1, 0, :next_item)),
+      () => ann.post_call(Server.practice.press(1, 0, :next_heading, Move.all)),
+      () => ann.post_call(Server.practice.press(1, 0, :next_item, Move.all)),
     )
-    ann.send(Server.practice.give_up(1, 1))
+    ann.send(Server.practice.give_up(1, 1, Move.all))
     try_to_add_exercise(bo)
     accept_invitations(bo)
   })
@@ -132,14 +132,16 @@ fn practice_on_either_page(edit worlds: two_worlds.Worlds, beginning: Str) {
 // two_worlds compares these refusals byte for byte.
 fn try_refused_calls(ann: TestClient) {
   for outdated in [-1, 0, 1, 3] {
-    expect ann.send(Server.practice.give_up(1, outdated)) fails e and e.kind is :invalid
+    expect ann.send(Server.practice.give_up(1, outdated, Move.all)) fails e and e.kind is :invalid
     for move in Move.all {
-      expect ann.send(Server.practice.press(1, outdated, move)) fails e and e.kind is :invalid
+      expect ann.send(Server.practice.press(1, outdated, move, Move.all)) fails e
+        and e.kind is :invalid
     }
   }
 
   for switched_off in [Move.next_field, :previous_field] {
-    expect ann.send(Server.practice.press(1, 2, switched_off)) fails e and e.kind is :invalid
+    expect ann.send(Server.practice.press(1, 2, switched_off, Move.all)) fails e
+      and e.kind is :invalid
   }
 }
 
@@ -178,7 +180,7 @@ fn set_up_users(name: Str) -> Customer {
   admin.send(Server.people.invite("new-{name}", "new-{name}@example.com", :learner))
   admin.send(Server.people.withdraw(id_of(admin, "new-{name}")))
   exercise_id = write_exercises(admin)
-  user.send(Server.practice.give_up(walk(user, exercise_id, [:next_link]), 1))
+  user.send(Server.practice.give_up(walk(user, exercise_id, [:next_link]), 1, Move.all))
   _ = (walk(user, exercise_id, []), walk(leaver, exercise_id, []))
   Customer {
     people: [user],

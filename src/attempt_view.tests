@@ -81,7 +81,7 @@ test "a window that's behind is refused with all its presses, and catches up"
     with scenarios, test_tabs {
   play(() => {
     (ann, tab) = ann_practicing(library)
-    _ = ann.send(Server.practice.press(1, 0, :next_heading))
+    _ = ann.send(Server.practice.press(1, 0, :next_heading, Move.all))
     tab.set_network(:late_request(1s))
     for _ in 0..2 { tab.click("Next item") }
     wait(10s)

@@ -1,11 +1,14 @@
 // Compares the server with a plain model that's written from NOTES.md. The model shares no code
 // with the server, and knows a move only by its name.
 import calls { Edit }
+import server/backend
+import server/private_rows { Private }
 import server/scenarios { TestClient, kill }
 import ../share/moves { Move }
 import ../share/pretend_page { DrawnItem, Jumps }
 import ../share/shortest
 import ./account { joined, signed_in }
+import ./attempt { Attempt }
 import ./exercises { Details, as_seen, publish }
 import ./habits
 import ./main { play }
@@ -13,6 +16,7 @@ import ./people { id_of }
 import ./practice
 import ./progress { Record, Score }
 import ./reports
+import ./state { State }
 
 // ## The model
 
@@ -187,6 +191,34 @@ test "routes and habits agree with a plain model" (page: Page, presses: List<Mov
     == habit_names.map(name => (copy name, tried.times_taken(name), tried.times_missed(name)))
 }
 
+test "a screen may move or give up exactly if it has each of the attempt's moves" (
+  page: Page,
+  missing: List<Move>,
+  gives_up: Bool,
+) {
+  (ann, now) = (backend.fake_user("ann"), Moment.epoch())
+  fresh = Attempt { exercise_id: "1", content: exercises.content_of(page.details()), started: now }
+  var db = State {}
+  db.attempts.insert(("ann", 1), Private("ann", fresh))
+
+  (before, buttons) = (practice.my_attempt(ann, db, 1), Move.all.filter(it => not missing.has(it)))
+  refusal: Text? = {
+    if gives_up {
+      practice.give_up(ann, edit db, now, 1, 0, buttons)
+    } else {
+      _ = practice.press(ann, edit db, now, 1, 0, :next_item, buttons)
+    }
+
+    none
+  } catch calls.CallError(error) {
+    error.message
+  }
+
+  is_short = missing.any(it => page.allows(it))
+  expect refusal == if is_short { "This page is out of date. Please reload it." } else { none }
+  expect (practice.my_attempt(ann, db, 1) == before) == is_short
+}
+
 // ## Comparing it with the server
 
 data Learner { id: Text, client: TestClient, tries: List<Try> = [] }
@@ -257,7 +289,7 @@ fn Learner.go_on(edit self, route: [Move], gives_up: Bool) {
   number = @tries.size
   edit tried = @tries[number - 1]
   for move in route {
-    pressing = Server.practice.press(number, tried.stops.size, move)
+    pressing = Server.practice.press(number, tried.stops.size, move, Move.all)
     if tried.has_ended or not tried.page.allows(move) {
       expect @client.send(pressing) fails e and e.kind is :invalid
     } else {
@@ -267,7 +299,7 @@ fn Learner.go_on(edit self, route: [Move], gives_up: Bool) {
   }
 
   if gives_up and not tried.has_ended {
-    @client.send(Server.practice.give_up(number, tried.stops.size))
+    @client.send(Server.practice.give_up(number, tried.stops.size, Move.all))
     tried.has_ended = true
   }
 }
@@ -275,8 +307,10 @@ fn Learner.go_on(edit self, route: [Move], gives_up: Bool) {
 fn Learner.call_outdated(self, move: Move) {
   for index, tried in @tries {
     seen = tried.stops.size - 1
-    expect @client.send(Server.practice.press(index + 1, seen, move)) fails e and e.kind is :invalid
-    expect @client.send(Server.practice.give_up(index + 1, seen)) fails e and e.kind is :invalid
+    expect @client.send(Server.practice.press(index + 1, seen, move, Move.all)) fails e
+      and e.kind is :invalid
+    expect @client.send(Server.practice.give_up(index + 1, seen, Move.all)) fails e
+      and e.kind is :invalid
   }
 }
 

@@ -52,7 +52,7 @@ fn is_from_past_day(db: State, user: User, number: Int, now: Moment) -> Bool {
   access.opened(user, stored) is some(tried) and now < tried.started + 24h
 }
 
-// Returns whether the move reached the target.
+// Returns whether the move reached the target. `buttons` are the moves that the screen offers.
 export mutation press(
   user: User,
   edit db: State,
@@ -60,8 +60,10 @@ export mutation press(
   number: Int,
   moves_seen: Int,
   move: Move,
+  buttons: List<Move>,
 ) -> Bool {
   spec was = saved(old db, user, number)
+  claim if succeeds and was is some(tried) { has_every_move(tried, buttons) }
   claim succeeds == (was is some(tried) and tried.accepts(moves_seen, move))
   claim if was is some(tried) and tried.turn().refusal_of_move(moves_seen, move) is some(why) {
     fails calls.CallError(refusal) and identical(refusal, calls.invalid(why))
@@ -81,8 +83,16 @@ export mutation press(
   moved.outcome is not none
 }
 
-export mutation give_up(user: User, edit db: State, now: Now, number: Int, moves_seen: Int) {
+export mutation give_up(
+  user: User,
+  edit db: State,
+  now: Now,
+  number: Int,
+  moves_seen: Int,
+  buttons: List<Move>,
+) {
   spec was = saved(old db, user, number)
+  claim if succeeds and was is some(tried) { has_every_move(tried, buttons) }
   claim succeeds
     == (was is some(tried) and tried.outcome is none and moves_seen == tried.route.size)
   claim if was is some(tried) and tried.turn().refusal(moves_seen) is some(why) {
@@ -99,6 +109,12 @@ export mutation give_up(user: User, edit db: State, now: Now, number: Int, moves
 
   ended = access.attempt_of(db, user, user.id, number).given_up(moves_seen, now)
   db.attempts.put((user.id, number), Private(user.id, ended))
+}
+
+spec fn has_every_move(tried: Attempt, buttons: [Move]) -> Bool {
+  every move: Move {
+    if move.is_offered(tried.content.page.jumps) { buttons.has(move) }
+  }
 }
 
 spec fn saved(db: State, user: User, number: Int) -> Attempt? {

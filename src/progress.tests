@@ -118,7 +118,7 @@ const notice = Details {
 }
 
 fn give_up_after(learner: TestClient, exercise_id: Str, route: [Move]) {
-  learner.send(Server.practice.give_up(walk(learner, exercise_id, route), route.size))
+  learner.send(Server.practice.give_up(walk(learner, exercise_id, route), route.size, Move.all))
 }
 
 // Returns Ann, who has walked to the short library's heading item by item, and that exercise's id.

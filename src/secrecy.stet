@@ -12,7 +12,10 @@ import ./practice
 import ./state { AttemptKey, Content, State }
 
 // Every export that names one attempt of the caller's. Add a case for each new one.
-pub type Call = my_attempt | press(moves_seen: Int, move: Move) | give_up(moves_seen: Int)
+pub type Call =
+  | my_attempt
+  | press(moves_seen: Int, move: Move, buttons: List<Move>)
+  | give_up(moves_seen: Int, buttons: List<Move>)
 
 type Reply =
   | shown(ShownAttempt)
@@ -27,10 +30,10 @@ fn reply_to(db: State, user: User, now: Now, number: Int, call: Call) -> Reply {
     match call {
       :my_attempt => :shown(practice.my_attempt(user, after, number))
       // allow(lost-edit): each call is a dry run.
-      :press(moves_seen, move) =>
-        :pressed(practice.press(user, edit after, now, number, moves_seen, move))
-      :give_up(moves_seen) => {
-        practice.give_up(user, edit after, now, number, moves_seen)
+      :press(moves_seen, move, buttons) =>
+        :pressed(practice.press(user, edit after, now, number, moves_seen, move, buttons))
+      :give_up(moves_seen, buttons) => {
+        practice.give_up(user, edit after, now, number, moves_seen, buttons)
         :gave_up
       }
     }

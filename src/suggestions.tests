@@ -33,7 +33,7 @@ fn suggested(user: TestClient) -> List<Text> {
 }
 
 fn give_up_at_once(learner: TestClient, id: Str) {
-  learner.send(Server.practice.give_up(walk(learner, id, []), 0))
+  learner.send(Server.practice.give_up(walk(learner, id, []), 0, Move.all))
 }
 
 fn rewrite(tutor: TestClient, id: Str, details: Details) {
@@ -70,7 +70,7 @@ test "an exercise is suggested once the learner ends an attempt at it, and durin
     expect suggested(ann) == ["First 1/2"]
     number = walk(ann, id, [:next_item])
     expect suggested(ann) == ["First 1/2"]
-    ann.send(Server.practice.give_up(number, 1))
+    ann.send(Server.practice.give_up(number, 1, Move.all))
     expect suggested(ann) == ["Second 2/3", "First 1/2"]
     _ = walk(ann, id, [])
     expect suggested(ann) == ["Second 2/3", "First 1/2"]
@@ -102,7 +102,7 @@ test "an attempt that ends after an edit doesn't bring up the new page" with sce
     (ann, id) = after_first_form(tutor)
     number = walk(ann, id, [])
     rewrite(tutor, id, form("First", 2))
-    ann.send(Server.practice.give_up(number, 0))
+    ann.send(Server.practice.give_up(number, 0, Move.all))
     expect suggested(ann).is_empty()
   })
 }
@@ -228,7 +228,7 @@ test "a learner's lines name an exercise only once she has finished it or given 
     number = walk(school.learner, refill_id, [])
     expect lines(school.own_screen()) == own
 
-    school.learner.send(Server.practice.give_up(number, 0))
+    school.learner.send(Server.practice.give_up(number, 0, Move.all))
     expect lines(school.own_screen()) == [own[0], sample_lines[1]]
     _ = walk(school.learner, refill_id, [:next_item])
     expect lines(school.own_screen()) == [own[0], sample_lines[1]]

@@ -11,6 +11,9 @@ import uuid
 URL = os.environ["URL"]
 browser = urllib.request.build_opener(urllib.request.HTTPCookieProcessor(http.cookiejar.CookieJar()))
 
+SOUGHT = ["item", "heading", "link", "field"] + [f"level_{level}" for level in range(1, 7)]
+ALL_MOVES = [f"{way}_{sought}" for sought in SOUGHT for way in ("previous", "next")]
+
 
 def call(name, **arguments):
     headers = {"content-type": "application/json", "origin": URL, "idempotency-key": str(uuid.uuid4())}

@@ -1,6 +1,6 @@
 #!/usr/bin/env python3
 """Plays the longest attempt on the largest page, and asks for suggestions, on the built server."""
-from built_server import call, serving
+from built_server import ALL_MOVES, call, serving
 
 
 def play(heading, jump, levels):
@@ -15,7 +15,7 @@ def play(heading, jump, levels):
 
     route = [jump] * 930 + ["previous_item"] * 70
     for done, move in enumerate(route):
-        call("practice/press", number=number, moves_seen=done, move=move)
+        call("practice/press", number=number, moves_seen=done, move=move, buttons=ALL_MOVES)
 
     attempt = call("practice/my_attempt", number=number)
     assert len(attempt["trail"]) == 1000
@@ -32,8 +32,8 @@ def suggest_among_copies(details):
     # Two misses outweigh the shortcut that was taken before.
     for _ in range(2):
         number = call("practice/start", exercise_id=ids[0])
-        call("practice/press", number=number, moves_seen=0, move="next_item")
-        call("practice/give_up", number=number, moves_seen=1)
+        call("practice/press", number=number, moves_seen=0, move="next_item", buttons=ALL_MOVES)
+        call("practice/give_up", number=number, moves_seen=1, buttons=ALL_MOVES)
 
     suggested = call("progress/my_record")["suggestions"]
     assert [(it["exercise_id"], it["figures"]) for it in suggested] == [

@@ -10,7 +10,7 @@ before_levels is from the last build whose headings had no levels. There Di fini
 import pathlib
 import tarfile
 
-from built_server import call, serving
+from built_server import ALL_MOVES, call, serving
 
 
 def check_ann():
@@ -62,8 +62,8 @@ def check_di():
     assert heard["move"] == "next_heading"
     assert heard["item"] == {"kind": "heading", "label": "Island Ferries"}
 
-    assert not call("practice/press", number=2, moves_seen=1, move="next_heading")
-    assert call("practice/press", number=2, moves_seen=2, move="next_link")
+    assert not call("practice/press", number=2, moves_seen=1, move="next_heading", buttons=ALL_MOVES)
+    assert call("practice/press", number=2, moves_seen=2, move="next_link", buttons=ALL_MOVES)
     assert call("progress/my_record")["attempts"][0]["score"] == {"reached": [3, 3]}
 
 

@@ -42,6 +42,9 @@ view Ending(attempt: ShownAttempt, review: Review) {
 view Practice(number: Int, attempt: ShownAttempt) {
   var repeats = 0
 
+  // A tab can outlast its release, and a later one may have moves that this one has never heard of.
+  live buttons = moves.offered(attempt.jumps)
+
   // Quick presses all count, each from where the one before it landed. If one fails, those behind
   // it were meant for somewhere else, so they're dropped.
   var waiting: List<Move> = []
@@ -53,7 +56,7 @@ view Practice(number: Int, attempt: ShownAttempt) {
     var moves_seen = first_seen
     while not @waiting.is_empty() {
       move = @waiting.remove(0)
-      has_arrived = await Server.practice.press(number, moves_seen, move) catch error {
+      has_arrived = await Server.practice.press(number, moves_seen, move, @buttons) catch error {
         @waiting.clear()
         fail error
       }
@@ -73,7 +76,7 @@ view Practice(number: Int, attempt: ShownAttempt) {
       accept: "Yes, give up",
       decline: "Keep going",
     ) {
-      await Server.practice.give_up(number, moves_seen)
+      await Server.practice.give_up(number, moves_seen, @buttons)
     }
   }
 
