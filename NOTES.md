@@ -20,6 +20,7 @@ Practice:
 - A jump by level never moves anyone to anything but a heading of exactly that level.
 - With all levels off, giving headings levels changes no landing, no shortest route's moves and no habit.
 - Until they finish or give up, a learner isn't told the shortest route, its length, or any item but the target and those they landed on, not even by a refusal. They can still read their own earlier attempts.
+- No move is counted from a screen that lacks one of the attempt's moves, and nobody gives up from one.
 - A move sent from an outdated position is refused, and isn't counted.
 - Each press counts once. No move is taken back, and an attempt that has ended never changes.
 - An attempt ends as soon as it lands on the target. It's "reached" exactly then, and is compared with the true shortest length.
@@ -55,6 +56,7 @@ Practice:
 - A press that finds nothing, such as Next heading after the last heading, leaves the learner where they were and still counts.
 - A tutor can let jumps wrap around the ends of the page. Next item and Previous item never wrap.
 - A position is outdated once any other move has been made, even if that led back to the same item. Giving up from one is refused too.
+- A screen that lacks one of an attempt's moves, as after an upgrade, is asked to reload when it moves or gives up. It can still start the attempt, which goes on after the reload. A tab from before screens said which moves they have is asked too, in any attempt.
 - A learner has at most one attempt under way at each exercise. Starting again continues it.
 - The target can't read the same as another item, since a learner couldn't tell which was meant. Case, spacing, invisible characters, a curly apostrophe, a dash between words, quotes or brackets around a word, and a pause such as `.`, `,` or `…` after one don't make them differ. This is checked when a page is written, edited or published, so a page with such a twin that's already published stays so.
 - Two headings with the same words read differently only if both have levels and those differ. `heading: Level 2 parking` and `h2: Parking` are twins too, since only a pause tells them apart.

@@ -31,8 +31,9 @@ The proofs are about calls that return. They trust Stet's store and its sign-in,
 
 **Practice** (src/practice.stet, src/attempt_view.stet)
 - Starting an exercise leads to the learner's own attempt that's under way there. That a start isn't wrongly refused is only tested.
-- A move is accepted exactly when the learner's attempt is under way, their screen had seen every earlier move, the move is switched on, and they've made fewer than 1,000. It's then saved, and the reply says truly whether it reached the target.
-- Giving up is accepted exactly when the attempt is under way and the screen had seen every move. Neither it nor a move changes any other attempt.
+- A move is accepted exactly when the learner's attempt is under way, their screen says that it has all of the attempt's moves and had seen every earlier move, the move is switched on, and they've made fewer than 1,000. It's then saved, and the reply says truly whether it reached the target.
+- Giving up is accepted exactly when the attempt is under way, and the screen says that it has all of its moves and had seen every move made. Neither it nor a move changes any other attempt.
+- A screen that lacks one of the attempt's moves is told to reload. That a screen has the buttons that it says it has, and that one from an earlier release is refused, is only tested.
 - A learner can read each of their attempts, and gets the one that they asked for. It lists the item that each move landed on. It comes with the whole page and the shortest route once it has ended, and not before. Nor does its score give the shortest length before then.
 
 **What's saved, whichever call saves it** (src/state.stet)

@@ -45,6 +45,9 @@ pub fn Attempt.after_move(self, moves_seen: Int, move: Move, now: Moment) -> Att
   }
 
   claim if succeeds { result.has_true_outcome() }
+  claim if succeeds and @has_true_outcome() and not @overran_target() {
+    not result.overran_target()
+  }
 
   claim if succeeds {
     (result.outcome is not none) == (moves.position_after(page, result.route) == page.target)
@@ -71,6 +74,7 @@ pub fn Attempt.given_up(self, moves_seen: Int, now: Moment) -> Attempt {
   }
 
   claim if succeeds and @has_true_outcome() { result.has_true_outcome() }
+  claim if succeeds { result.overran_target() == @overran_target() }
 
   if @turn().refusal(moves_seen) is some(why) { fail calls.invalid(why) }
   Attempt { ..self, outcome: outcome_of(@content.page, @route, false, now) }

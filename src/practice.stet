@@ -4,6 +4,7 @@ import calls
 import server/backend { Now, Tx, User }
 import server/private_rows { Private }
 import ../share/moves { Move }
+import ../share/pretend_page { Jumps }
 import ./access
 import ./attempt { Attempt, max_daily_attempts }
 import ./attempt_view { ShownAttempt }
@@ -63,9 +64,17 @@ export mutation press(
   buttons: List<Move>,
 ) -> Bool {
   spec was = saved(old db, user, number)
-  claim if succeeds and was is some(tried) { has_every_move(tried, buttons) }
-  claim succeeds == (was is some(tried) and tried.accepts(moves_seen, move))
-  claim if was is some(tried) and tried.turn().refusal_of_move(moves_seen, move) is some(why) {
+  claim succeeds
+    == (was is some(tried)
+      and has_every_move(tried.content.page.jumps, buttons)
+      and tried.accepts(moves_seen, move))
+  claim if was is some(tried) and not has_every_move(tried.content.page.jumps, buttons) {
+    fails calls.CallError(refusal) and identical(refusal, calls.invalid(out_of_date))
+  }
+
+  claim if was is some(tried)
+      and has_every_move(tried.content.page.jumps, buttons)
+      and tried.turn().refusal_of_move(moves_seen, move) is some(why) {
     fails calls.CallError(refusal) and identical(refusal, calls.invalid(why))
   }
 
@@ -78,7 +87,9 @@ export mutation press(
 
   claim db.attempts.differs_only_at(old db.attempts, (user.id, number))
 
-  moved = access.attempt_of(db, user, user.id, number).after_move(moves_seen, move, now)
+  current = access.attempt_of(db, user, user.id, number)
+  if not has_every_move(current.content.page.jumps, buttons) { fail calls.invalid(out_of_date) }
+  moved = current.after_move(moves_seen, move, now)
   db.attempts.put((user.id, number), Private(user.id, moved))
   moved.outcome is not none
 }
@@ -92,10 +103,18 @@ export mutation give_up(
   buttons: List<Move>,
 ) {
   spec was = saved(old db, user, number)
-  claim if succeeds and was is some(tried) { has_every_move(tried, buttons) }
   claim succeeds
-    == (was is some(tried) and tried.outcome is none and moves_seen == tried.route.size)
-  claim if was is some(tried) and tried.turn().refusal(moves_seen) is some(why) {
+    == (was is some(tried)
+      and has_every_move(tried.content.page.jumps, buttons)
+      and tried.outcome is none
+      and moves_seen == tried.route.size)
+  claim if was is some(tried) and not has_every_move(tried.content.page.jumps, buttons) {
+    fails calls.CallError(refusal) and identical(refusal, calls.invalid(out_of_date))
+  }
+
+  claim if was is some(tried)
+      and has_every_move(tried.content.page.jumps, buttons)
+      and tried.turn().refusal(moves_seen) is some(why) {
     fails calls.CallError(refusal) and identical(refusal, calls.invalid(why))
   }
 
@@ -103,18 +122,40 @@ export mutation give_up(
     saved(db, user, number) is some(later)
       and later.route == tried.route
       and later.outcome?.is_reached == false
+      and later.outcome?.ended == some(now)
+      and later.exercise_id == tried.exercise_id
+      and later.content == tried.content
+      and later.started == tried.started
+  }
+
+  // The store's rules rest on this.
+  claim if succeeds
+      and was is some(tried)
+      and tried.has_true_outcome()
+      and not tried.overran_target() {
+    saved(db, user, number) is some(later)
+      and later.has_true_outcome()
+      and not later.overran_target()
   }
 
   claim db.attempts.differs_only_at(old db.attempts, (user.id, number))
 
-  ended = access.attempt_of(db, user, user.id, number).given_up(moves_seen, now)
+  current = access.attempt_of(db, user, user.id, number)
+  if not has_every_move(current.content.page.jumps, buttons) { fail calls.invalid(out_of_date) }
+  ended = current.given_up(moves_seen, now)
   db.attempts.put((user.id, number), Private(user.id, ended))
 }
 
-spec fn has_every_move(tried: Attempt, buttons: [Move]) -> Bool {
-  every move: Move {
-    if move.is_offered(tried.content.page.jumps) { buttons.has(move) }
+const out_of_date = "This page is out of date. Please reload it."
+
+// A screen that has outlasted its release may have no button for a move that the learner would be
+// judged by.
+fn has_every_move(jumps: Jumps, buttons: [Move]) -> Bool {
+  claim result == every move: Move {
+    if move.is_offered(jumps) { buttons.has(move) }
   }
+
+  moves.offered(jumps).all(move => buttons.has(move))
 }
 
 spec fn saved(db: State, user: User, number: Int) -> Attempt? {
