@@ -69,3 +69,31 @@ test "so can 26 exercises, once one has been deleted" with scenarios, test_tabs 
     expect names_reached(tab) == List.filled_by(25, name_at)
   })
 }
+
+test "at any length and page size, a table shows every row, or their count and a way to the rest"
+    with scenarios, test_tabs {
+  set_time_limit(5m)
+  play(() => {
+    tutor = signed_in("admin")
+    var ids = List.filled_by(27, name_at).map(title => add_exercise(tutor, title))
+    tab = tutor.open_tab("/exercises")
+    tab.type("Rows per page", each("10", "25", "50"))
+
+    // It shrinks to one row, and grows back.
+    for count in List.filled_by(52, step => (step - 25).abs() + 1) {
+      tab.hide()
+      if count > ids.size {
+        ids.push(add_exercise(tutor, name_at(ids.size)))
+      } else {
+        tutor.send(Server.exercises.delete(as_seen(tutor, ids.remove(count))))
+      }
+
+      wait(1m)
+      tab.show()
+      expect names_shown(tab).size == count or tab.has_text(css("main"), " of {count}")
+
+      // This ends on the last page, which is the one that the next change may take away.
+      expect names_reached(tab) == List.filled_by(count, name_at)
+    }
+  })
+}
