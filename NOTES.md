@@ -31,6 +31,7 @@ Practice:
 - Every exercise that's suggested for a jump is published, and its shortest route uses that jump as often as the line says.
 - A learner's suggestions tell them nothing about the shortest route of a page that they haven't finished or given up.
 - Reading the suggestions starts no attempt and changes no habit.
+- No table hides a row without saying so. It shows all its rows, or gives their count and a way to the rest.
 - Data that was saved before headings had levels still opens. Its exercises and attempts, ended or under way, have all levels off, and keep their moves, results and habits.
 
 ## Other rules
@@ -68,4 +69,5 @@ Practice:
 - Tutors can practice too, even on drafts. They're left out of the lists of learners, as are disabled accounts.
 - Quick presses all count, in order. If one is refused or reaches the target, those waiting behind it are dropped.
 - A learner's best try is the one with the fewest extra moves, even if the page has been edited since.
+- A table of up to 25 rows opens with no count or paging buttons. Once "Rows per page" has been changed, they stay however short it gets.
 - Exercises are listed in the order that they were written. The samples are offered only while a site has no exercises, and loading them skips any whose title is already there.

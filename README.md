@@ -74,7 +74,7 @@ The proofs are about calls that return. They trust Stet's store and its sign-in,
 ## What's only tested
 - That no other reply, such as a list of exercises or a record of habits, gives away the page ahead or another learner's route (src/access.tests). Nothing checks what a reply's timing gives away.
 - That the whole server agrees with a plain model, on generated pages, routes, edits and restarts (src/model.tests).
-- All that the screens show, say and send, including the route in words, the reports, the lines of suggestions, the keys and where the focus goes. Keyboards other than a US one are only tested with made-up key events.
+- All that the screens show, say and send, including the route in words, the reports, the lines of suggestions, paging, the keys and where the focus goes. Keyboards other than a US one are only tested with made-up key events.
 - Reading a page and its levels from text, refusing a target that reads like another item, and accepting an invitation and signing in.
 - That data from before invitations, or from before levels, still opens, with its accounts, routes, results and habits (test/older_data.py).
 - Outdated windows, quick and simultaneous presses, lost replies, crashes, the largest page and a long history.

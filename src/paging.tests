@@ -67,6 +67,9 @@ test "so can 26 exercises, once one has been deleted" with scenarios, test_tabs 
     tab.show()
     expect tab.is_visible("1–10 of 25")
     expect names_reached(tab) == List.filled_by(25, name_at)
+
+    tab.type("Rows per page", "25")
+    expect names_shown(tab).size == 25 and tab.is_focused("Rows per page")
   })
 }
 

@@ -98,6 +98,7 @@ view HabitTable(habits: List<Habit>) {
       }
     }
   </data_table.Table>
+  <Paging table={@table}/>
 }
 
 view AttemptTable(rows: List<AttemptRow>, learner_id: Text?) {
