@@ -107,6 +107,49 @@ test "so is one that differs only in a curly apostrophe, a pause or a control ch
   expect content_of(details) fails e and e.message.contains("reads the same")
 }
 
+// Whether a page of these two links is refused, which mustn't depend on which is the target.
+fn are_twins(a: Str, b: Str) -> Bool {
+  refused = [a, b].map(target => {
+    _ = content_of(Details {
+      ..library,
+      lines: "l: {a}\nl: {b}",
+      target: "link: {target}",
+    }) catch error {
+      expect error.message == "Another item reads the same as the target. Reword one of them."
+      return true
+    }
+
+    false
+  })
+
+  expect refused[0] == refused[1]
+  refused[0]
+}
+
+test "a mark counts as a space wherever it stands" {
+  expect are_twins(
+    "Hours—Saturday",
+    each(
+      "Hours — Saturday",
+      "Hours Saturday",
+      "Hours -- Saturday",
+      "Hours \u{2015} Saturday",
+      "Hours:Saturday",
+    ),
+  )
+  expect are_twins("Wait…what", "Wait… what") and are_twins("Fares(adult)", "Fares (adult)")
+  expect are_twins("Today's news", "Today\u{2018}s news")
+  expect are_twins("Sign-in", each("Sign in", "Sign\u{2011}in"))
+}
+
+test "but a space, a symbol or a mark by itself can be heard" {
+  (a, b) = each(("We're", "Were"), ("C", "C++"), ("«", "»"), ("-", "+"))
+  expect not are_twins(a, b)
+  expect not are_twins("Part 1.5", each("Part 15", "Part 1 5", "Part -1.5"))
+}
+
+expect are_twins("?", "…")
+
 table Quotes  | opening: Str | closing: Str {
   bare        | ""           | ""
   straight    | "\""         | "\""
