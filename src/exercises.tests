@@ -150,6 +150,74 @@ test "but a space, a symbol or a mark by itself can be heard" {
 
 expect are_twins("?", "…")
 
+const marks: List<Text> = [
+  " ", "'", "’", "‘", "‛", "ʼ", "ʻ", "´", "`", "′", "＇", "\"", "“", "”", "„", "«", "»", "\u{ff02}",
+  "\u{275d}", "「",
+  "(", ")", "[", "]", "\{", "}", "（", "】", "⟨",
+  ".", ",", ";", ":", "?", "!", "¿", "…", "‥", "‼", "。", "，", "．", "؟", "।", "։", "።", "\u{387}",
+  "-", "\u{2010}", "\u{2011}", "‒", "–", "—", "\u{2015}", "−", "－", "⸺", "־", "\u{2043}",
+]
+
+type Picks = List<u8> where it.size <= 4
+
+fn picked(picks: Picks) -> Text { picks.map(pick => marks[Int(pick) % marks.size]).join("") }
+
+// Any marks before, between and after two words. There's always one between them.
+data Marking { before: Picks, gap: u8, between: Picks, after: Picks }
+
+fn Marking.of(self, first: Str, second: Str) -> Text {
+  gap = "{picked([@gap])}{picked(@between)}"
+  unicode.trim("{picked(@before)}{first}{gap}{second}{picked(@after)}")
+}
+
+test "whatever marks two items have, and wherever, they're twins exactly if their words are the same" (
+  a: Marking,
+  b: Marking,
+) {
+  expect are_twins(a.of("fares", "adult"), b.of("Fares", "adult"))
+  expect not are_twins(a.of("fares", "adult"), b.of("fares", "child"))
+  expect not are_twins(a.of("fares", "adult"), b.of("fare", "sadult"))
+}
+
+test "each mark is a space between two words, and between a word and a number" {
+  for mark in marks {
+    expect are_twins("Gate{mark}B", "Gate B") and are_twins("5{mark}gates", "5 gates")
+    expect are_twins("Gate{mark} 5", "Gate 5") and not are_twins("Gate{mark}B", "GateB")
+  }
+}
+
+test "a number's own marks tell items apart" {
+  numbers = ["5", "-5", ".5", "-.5", "$5", "-$5", "1 5", "15", "1.5", "1,5", "1:5", "-1.5", "1 -5"]
+  (before, after) = each(("", ""), ("Part ", "."), ("Part(", ")"), ("Part:", "…"), ("“", "”"))
+  for index, number in numbers {
+    expect are_twins("{before}{number}{after}", unicode.trim("{before} {number}"))
+    for other in numbers[..index] {
+      expect not are_twins("{before}{number}{after}", "{before}{other}{after}")
+    }
+  }
+}
+
+test "a mark that only stands beside a number isn't its own" {
+  (a, b) = each(
+    ("Covid-19", "Covid 19"),
+    ("No.5", "No. 5"),
+    ("Wait...5", "Wait 5"),
+    ("Gate--5", "Gate 5"),
+    ("9–5", "9 – 5"),
+    ("9 a.m.-5 p.m.", "9 a.m. - 5 p.m."),
+    ("(555)-1234", "555 1234"),
+  )
+
+  expect are_twins(a, b)
+}
+
+expect are_twins("-5", each("−5", "–5", "\u{2011}5"))
+
+test "items that are nothing but marks aren't all alike" {
+  expect are_twins("--", "(--)") and are_twins("»", "» .")
+  expect not are_twins("--", each("-", "—", "\u{2015}", "`", "?"))
+}
+
 table Quotes  | opening: Str | closing: Str {
   bare        | ""           | ""
   straight    | "\""         | "\""
