@@ -59,7 +59,9 @@ Practice:
 - A position is outdated once any other move has been made, even if that led back to the same item. Giving up from one is refused too.
 - A screen that lacks one of an attempt's moves, as after an upgrade, is asked to reload when it moves or gives up. It can still start the attempt, which goes on after the reload. A tab from before screens said which moves they have is asked too, in any attempt.
 - A learner has at most one attempt under way at each exercise. Starting again continues it.
-- The target can't read the same as another item, since a learner couldn't tell which was meant. Case, spacing, invisible characters, a curly apostrophe, a dash between words, quotes or brackets around a word, and a pause such as `.`, `,` or `…` after one don't make them differ. This is checked when a page is written, edited or published, so a page with such a twin that's already published stays so.
+- The target can't read the same as another item, since a learner couldn't tell which was meant. README.md has the rule. It's checked when a page is written, edited or published, so a page with such a twin that's already published stays so.
+- A number's own marks are a point, comma or colon between two digits, and a point or a minus that begins it, as in `.5`, `-5` and `-$5`. A dash of any shape there is the same minus. One that joins, as in `Covid-19` or `9-5`, is a space. `<` and `>` are symbols, and not brackets.
+- Items that are nothing but marks differ if their marks do, apart from pauses at the end. So `«` and `»` differ, and `?` and `…` are twins. Quotes or brackets around a run such as `--` don't count either.
 - Two headings with the same words read differently only if both have levels and those differ. `heading: Level 2 parking` and `h2: Parking` are twins too, since only a pause tells them apart.
 - A page has at most 150 items of 200 characters each, and an attempt at most 1,000 moves.
 - Nobody can start more than 500 attempts in 24 hours. They can still continue one that's under way.

@@ -8,6 +8,8 @@ Blind learners practice moving through pretend web pages by headings, heading le
 
 A first try isn't always a first sight of the page, since the learner may have met it in a copy of the exercise.
 
+A target is refused if another item of its kind reads the same. Case, extra spaces and invisible characters make no difference, and a quote, apostrophe, bracket, pause, hyphen or dash, of any shape, counts as a space wherever it stands. So "Sign-in" and "Sign in" are twins. A number's own marks, as in 1.5 or -5, still tell items apart, and items that are nothing but marks are compared by those. The rule can't foresee every voice, which may say two different items alike, such as "Write" and "Right".
+
 NOTES.md has the rules.
 
 ## Starting it
@@ -38,7 +40,7 @@ The proofs are about calls that return. They trust Stet's store and its sign-in,
 
 **What's saved, whichever call saves it** (src/state.stet)
 - Only tutors write exercises, and only its author or an admin changes one.
-- An exercise is published only if it passes the check that no other item reads the same as its target. The check itself is only tested, and misses some pairs, such as "Hours—Saturday" and "Hours — Saturday" (REVIEWS.md).
+- An exercise is published only if it passes the check that no other item reads the same as its target. The check itself is only tested.
 - Only its learner changes an attempt. It keeps its page and its earlier moves, grows by one move at a time, and never changes once it has ended.
 - A learner can't start an attempt while they have another under way at that exercise, or after they've started 500 in 24 hours.
 - An attempt is "reached" exactly when its route ends on the target, and no move is made after that. One that has ended is saved with the true shortest length, the shortcuts that it took and missed, and the time.
@@ -76,7 +78,7 @@ The proofs are about calls that return. They trust Stet's store and its sign-in,
 - That the whole server agrees with a plain model, on generated pages, routes, edits and restarts (src/model.tests).
 - All that the screens show, say and send, including the route in words, the reports, the lines of suggestions, paging, the keys and where the focus goes. Keyboards other than a US one are only tested with made-up key events.
 - Reading a page and its levels from text, refusing a target that reads like another item, and accepting an invitation and signing in.
-- That data from before invitations, or from before levels, still opens, with its accounts, routes, results and habits (test/older_data.py).
+- That data from before invitations, or from before levels, still opens, with its accounts, routes, results and habits, and that a twin that was published under an earlier rule stays so (test/older_data.py).
 - Outdated windows, quick and simultaneous presses, lost replies, crashes, the largest page and a long history.
 
 **It hasn't been tried with a real screen reader.** Its focus, its live region's text and its buttons' names were checked in Chromium.

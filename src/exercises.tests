@@ -187,7 +187,10 @@ test "each mark is a space between two words, and between a word and a number" {
 }
 
 test "a number's own marks tell items apart" {
-  numbers = ["5", "-5", ".5", "-.5", "$5", "-$5", "1 5", "15", "1.5", "1,5", "1:5", "-1.5", "1 -5"]
+  numbers = [
+    "5", "-5", ".5", "-.5", "$5", "-$5", "1 5", "15", "1.5", "1,5", "1:5", "-1.5", "1 -5", "½",
+    "-½",
+  ]
   (before, after) = each(("", ""), ("Part ", "."), ("Part(", ")"), ("Part:", "…"), ("“", "”"))
   for index, number in numbers {
     expect are_twins("{before}{number}{after}", unicode.trim("{before} {number}"))

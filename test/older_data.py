@@ -6,6 +6,9 @@ finished Library by four presses of Next item, and then gave it up 20 times with
 
 before_levels is from the last build whose headings had no levels. There Di finished the sample
 "The island ferry" by Next item alone, started it again, and pressed Next heading once.
+
+before_marks is from the last build that told "Hours—Saturday" from "Hours — Saturday". There the
+admin published a page with both.
 """
 import pathlib
 import tarfile
@@ -73,6 +76,15 @@ def check_samples():
     assert len(saved) == 5 and all(details["jumps"] | LEVELS_OFF == details["jumps"] for details in saved)
 
 
+def check_twins():
+    call("account/sign_in", email="admin@example.com", password="a-long-password")
+    [offer] = call("progress/my_exercises")
+    number = call("practice/start", exercise_id=offer["id"])
+    assert not call("practice/press", number=number, moves_seen=0, move="next_link", buttons=ALL_MOVES)
+    assert call("practice/press", number=number, moves_seen=1, move="next_link", buttons=ALL_MOVES)
+    assert [row["is_published"] for row in call("exercises/list")] == [True]
+
+
 def serving_from(name):
     data = pathlib.Path(name)
     data.mkdir(mode=0o700)
@@ -89,3 +101,6 @@ with serving_from("before_invitations"):
 with serving_from("before_levels"):
     check_di()
     check_samples()
+
+with serving_from("before_marks"):
+    check_twins()
