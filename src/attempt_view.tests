@@ -162,3 +162,16 @@ test "giving up asks first, and then shows the route" with scenarios, test_tabs 
     expect tab.is_visible("Next heading twice, to the heading “Borrowing”.")
   })
 }
+
+test "a target's dots are quoted alike in its line, the result and the shortest route"
+    with scenarios, test_tabs {
+  (label, quoted) =
+    each(("Read more...", "Read more..."), ("...", "..."), (".", "."), ("Renew now.", "Renew now"))
+  play(() => {
+    (_, tab) = ann_practicing(Details { ..library, lines: "l: {label}", target: "link: {label}" })
+    expect tab.is_visible("Your target is the link “{quoted}”")
+    tab.click("Next link")
+    expect tab.is_visible("Library. The target was the link “{quoted}”.")
+    expect tab.texts(css(".directions li")) == ["Next link, to the link “{quoted}”."]
+  })
+}
