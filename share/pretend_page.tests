@@ -60,3 +60,11 @@ expect page_of("h3", 2).items.map(item => item.spoken()) == ["Heading: h1.", "He
 
 expect page_of("h3", 2).items.map(item => item.named())
   == ["the heading “h1”", "the level 3 heading “h2”"]
+
+test "an item is quoted as it's written, but for a single full stop that ends other text" {
+  text = each("", "Go", "1.5", "Dr. No", "Really?", "Wait…", "語")
+  dots = each("", ".", "..", "...", "....", ". .", ". . .", " . . .")
+  label = Label.of("{text}{dots}".trim()) else return
+  quoted: Text = if dots == "." and text != "" { text } else { label }
+  expect Item { kind: :link, label }.named() == "the link “{quoted}”"
+}
