@@ -40,6 +40,7 @@ Practice:
 - The moves that a learner *had* are Next item, Previous item, and whichever of the heading, link, field and level jumps the tutor had switched on when the attempt began.
 - A heading may have a level from 1 to 6, written `heading 2: Sport` or `h2: Sport`, in either case, with or without the space. The editor gives back the first form. Levels may come in any order. Any other level, even `h02`, or a level on another kind of item, is refused with its line's number.
 - A learner hears "Heading level 2: Sport.", the whole page gives the level in the same way, and a sentence says: the level 2 heading “Sport”. A plain `heading:` has no level.
+- A sentence quotes an item as it's written, and drops only a single full stop that ends other text. So it has “Renew now”, but “Read more...”, “Read more . . .” and “.”.
 - Each level is switched on by itself, whatever "By heading" says, and all six start off. One that's on adds a Previous and a Next button after the others, lowest level first, whether or not the page has such a heading.
 - A jump by level lands on the nearest heading of exactly that level, and wraps when the other jumps do. Next heading and Previous heading stop at every heading.
 - A level's key is its digit, and Shift with that key goes back. In the row of digits it's the key that counts, and not the symbol that it types, even on a keyboard whose digits need Shift.

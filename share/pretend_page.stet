@@ -58,5 +58,11 @@ pub fn Item.spoken(self) -> Text {
 // How a sentence refers to it.
 pub fn Item.named(self) -> Text {
   noun: Text = if @level is some(level) { "level {level} {@kind.name}" } else { @kind.name }
-  "the {noun} “{@label.strip_suffix(".") else @label}”"
+  "the {noun} “{without_full_stop(@label)}”"
+}
+
+// A dot stays if it's one of several, or all that there is.
+fn without_full_stop(label: Str) -> Str {
+  rest = label.strip_suffix(".") else return label
+  if rest.is_blank() or rest.trim().ends_with(".") { label } else { rest }
 }
