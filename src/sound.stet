@@ -80,7 +80,9 @@ fn starts_with_digit(text: Str) -> Bool {
 
 // Each range of code points is its first and then its last.
 const dashes = unicode.property_ranges("Dash") else panic("no such property")
-const pauses_of_any_script = unicode.property_ranges("Terminal_Punctuation") else panic("no such property")
+
+const pauses_of_any_script =
+  unicode.property_ranges("Terminal_Punctuation") else panic("no such property")
 
 // These are written for apostrophes, quotes and pauses too, though Unicode files them elsewhere.
 const other_apostrophes = "`´ʹʻʼʽ՚׳′ꞌ❛❜＇\u{2035}\u{ff40}"
