@@ -4,13 +4,15 @@ import server/scenarios { Reply, TestClient, anonymous, checkpoint }
 import server/two_worlds
 import ../share/moves { Move }
 import ../share/pretend_page { all_levels }
-import ./account { joined, mailed_code, signed_in }
-import ./exercises { Details, as_seen, library, publish }
-import ./main { play }
-import ./people { id_of, invited }
-import ./practice { walk }
+import ./exercises { Details }
+import ./helpers {
+  as_seen, every_button, give_up_after, id_of, invited, joined, library, mailed_code, play, publish,
+  rewrite, signed_in, walk,
+}
 import ./reset
 import ./progress
+import ./people
+import ./practice
 
 // This fails if a user can see or change what's another's, or use what's only for staff. It finds
 // each export by itself. If the app is meant to share something, list that here.
@@ -47,10 +49,10 @@ test "a learner can't tell which route another took" with scenarios {
     _ = worlds.secretly_either(
       owner: ann,
       outsiders: [bo, anonymous()],
-      () => ann.post_call(Server.practice.press(1, 0, :next_heading, Move.all)),
-      () => ann.post_call(Server.practice.press(1, 0, :next_item, Move.all)),
+      () => ann.post_call(Server.practice.press(1, 0, :next_heading, every_button)),
+      () => ann.post_call(Server.practice.press(1, 0, :next_item, every_button)),
     )
-    ann.send(Server.practice.give_up(1, 1, Move.all))
+    ann.send(Server.practice.give_up(1, 1, every_button))
     try_to_add_exercise(bo)
     accept_invitations(bo)
   })
@@ -92,11 +94,13 @@ test "suggestions tell a learner nothing about a page that she hasn't ended" wit
       _ = worlds.secretly_either(
         owner: tutor,
         outsiders: [ann, anonymous()],
-        () => rewrite(tutor, id, "l: Home\nl: Map\nh: Loans\nt: Free\nl: Renew"),
+        () => rewrite(tutor, id, library_with("l: Home\nl: Map\nh: Loans\nt: Free\nl: Renew")),
         () => rewrite(
           tutor,
           id,
-          "l: Home\nh: News\nl: Fair\nl: Talks\nh: Map\nl: Bus\nl: Car\nh: Loans\nl: Renew",
+          library_with(
+            "l: Home\nh: News\nl: Fair\nl: Talks\nh: Map\nl: Bus\nl: Car\nh: Loans\nl: Renew"
+          ),
         ),
       )
       if is_under_way { _ = walk(ann, id, []) }
@@ -116,11 +120,11 @@ fn practice_on_either_page(edit worlds: two_worlds.Worlds, beginning: Str) {
   _ = worlds.secretly_either(
     owner: tutor,
     outsiders: [ann, anonymous()],
-    () => rewrite(tutor, id, "{beginning}\nl: Renew"),
+    () => rewrite(tutor, id, library_with("{beginning}\nl: Renew")),
     () => rewrite(
       tutor,
       id,
-      "{beginning}\nl: News\nl: Map\nh: Loans\nl: Fines\nl: Renew\nf: Search",
+      library_with("{beginning}\nl: News\nl: Map\nh: Loans\nl: Fines\nl: Renew\nf: Search"),
     ),
   )
   _ = walk(ann, id, [:next_item, :previous_item])
@@ -132,22 +136,21 @@ fn practice_on_either_page(edit worlds: two_worlds.Worlds, beginning: Str) {
 // two_worlds compares these refusals byte for byte.
 fn try_refused_calls(ann: TestClient) {
   for outdated in [-1, 0, 1, 3] {
-    expect ann.send(Server.practice.give_up(1, outdated, Move.all)) fails e and e.kind is :invalid
+    expect ann.send(Server.practice.give_up(1, outdated, every_button)) fails e
+      and e.kind is :invalid
     for move in Move.all {
-      expect ann.send(Server.practice.press(1, outdated, move, Move.all)) fails e
+      expect ann.send(Server.practice.press(1, outdated, move, every_button)) fails e
         and e.kind is :invalid
     }
   }
 
   for switched_off in [Move.next_field, :previous_field] {
-    expect ann.send(Server.practice.press(1, 2, switched_off, Move.all)) fails e
+    expect ann.send(Server.practice.press(1, 2, switched_off, every_button)) fails e
       and e.kind is :invalid
   }
 }
 
-fn rewrite(tutor: TestClient, id: Str, lines: Str) -> Reply {
-  tutor.post_call(Server.exercises.update(id, Edit.of(library, Details { ..library, lines })))
-}
+fn library_with(lines: Str) -> Details { Details { ..library, lines } }
 
 // two_worlds can't make up a valid page, so each scene makes these calls for it.
 fn try_to_add_exercise(learner: TestClient) {
@@ -180,7 +183,7 @@ fn set_up_users(name: Str) -> Customer {
   admin.send(Server.people.invite("new-{name}", "new-{name}@example.com", :learner))
   admin.send(Server.people.withdraw(id_of(admin, "new-{name}")))
   exercise_id = write_exercises(admin)
-  user.send(Server.practice.give_up(walk(user, exercise_id, [:next_link]), 1, Move.all))
+  give_up_after(user, exercise_id, [:next_link])
   _ = (walk(user, exercise_id, []), walk(leaver, exercise_id, []))
   Customer {
     people: [user],

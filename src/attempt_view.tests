@@ -1,19 +1,9 @@
 // Scenes in which a learner uses the page.
 import test_tabs { BrowserTab, css }
 import server/scenarios { TestClient, becomes_true, wait }
-import ./account { joined, signed_in }
-import ./exercises { Details, library, publish }
-import ./main { play }
-import ./practice { walk }
-
-// Returns Ann, and a tab in which she's at the top of this exercise.
-pub fn ann_practicing(details: Details) -> (TestClient, BrowserTab) {
-  ann = joined("ann")
-  tab = ann.open_tab("/attempts/{walk(ann, publish(signed_in("admin"), details), [])}")
-  (ann, tab)
-}
-
-pub fn speech(tab: BrowserTab) -> List<Text> { tab.texts(css(".speech[role=status] p")) }
+import ./exercises { Details }
+import ./helpers { ann_practicing, every_button, library, play, speech }
+import ./practice
 
 test "each press says where it landed, and leaves the focus on its button"
     with scenarios, test_tabs {
@@ -81,7 +71,7 @@ test "a window that's behind is refused with all its presses, and catches up"
     with scenarios, test_tabs {
   play(() => {
     (ann, tab) = ann_practicing(library)
-    _ = ann.send(Server.practice.press(1, 0, :next_heading, Move.all))
+    _ = ann.send(Server.practice.press(1, 0, :next_heading, every_button))
     tab.set_network(:late_request(1s))
     for _ in 0..2 { tab.click("Next item") }
     wait(10s)

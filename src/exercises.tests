@@ -1,43 +1,7 @@
 import test_tabs { css }
 import unicode
 import server/scenarios { TestClient, anonymous }
-import ./account { joined, signed_in }
-import ./main { play }
-import ./people { invited }
-
-// A shortest route is Next heading twice and then Next link. Item by item, it takes 9 moves.
-pub const library = Details {
-  title: "Library",
-  instructions: "Find out how to renew a book.",
-  lines: """
-    link: Home
-    link: Events
-    link: Contact
-    heading: Welcome
-    link: News
-    text: We open at nine.
-    heading: Borrowing
-    text: Loans last three weeks.
-    link: Renew
-    link: Fines
-    link: Privacy
-    field: Search
-    link: Help
-    """,
-  target: "link: Renew",
-  jumps: Jumps { fields: false },
-}
-
-pub fn as_seen(tutor: TestClient, id: Str) -> Seen<ShownExercise> {
-  Seen.of(tutor.send(Server.exercises.sheet(id)).exercise)
-}
-
-// Returns the new exercise's id.
-pub fn publish(tutor: TestClient, details: Details) -> Text {
-  id = tutor.send(Server.exercises.add(details))
-  tutor.send(Server.exercises.set_published(as_seen(tutor, id), true))
-  id
-}
+import ./helpers { as_seen, invited, joined, library, play, publish, signed_in }
 
 test "only tutors get the list of exercises, which starts empty" with scenarios, test_tabs {
   play(() => {

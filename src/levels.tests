@@ -1,15 +1,13 @@
 // Scenes in which headings have levels, and a learner jumps by them.
 import test_tabs { BrowserTab, css }
 import server/scenarios { TestClient }
-import ../share/moves { Move }
 import ../share/pretend_page { Jumps }
-import ./account { joined, signed_in }
-import ./attempt_view { ann_practicing, speech }
-import ./exercises { Details, publish }
-import ./main { play }
-import ./practice { walk }
-import ./progress { rows_of }
+import ./exercises { Details }
+import ./helpers {
+  ann_practicing, every_button, joined, play, publish, rows_of, signed_in, speech, walk,
+}
 import ./samples
+import ./practice
 
 const news = Details {
   title: "News",
@@ -104,7 +102,7 @@ test "a level that the page lacks counts, one that's off doesn't, and Shift goes
     expect buttons(tab).size == 10
     tab.click("Next heading level 5")
     for key in ["1", "shift+1", "ctrl+2", "alt+2"] { tab.press(key) }
-    expect ann.send(Server.practice.press(1, 1, :next_level_1, Move.all)) fails e
+    expect ann.send(Server.practice.press(1, 1, :next_level_1, every_button)) fails e
       and e.message == "Next heading level 1 is switched off in this exercise."
     expect speech(tab) == ["No next heading level 5. Still at the top of the page.", "1 move."]
     expect not tab.has_text(css("body"), "switched off")
@@ -187,7 +185,7 @@ test "levels that are switched on during an attempt wait for the next one"
         "Previous heading level 3",
         "Next heading level 3",
       ]
-    cy.send(Server.practice.give_up(2, 0, Move.all))
+    cy.send(Server.practice.give_up(2, 0, every_button))
     expect cy.send(Server.practice.my_attempt(2)).review?.shortest.size == 4
   })
 }

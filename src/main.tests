@@ -1,20 +1,6 @@
-// Scenes run the real main on a simulated network, disk and clock.
 import test_tabs { css }
 import server/scenarios { TestClient }
-import ./account { joined, signed_in }
-
-// Starts the server and runs a scene. Put any settings that the server needs here, as in "LIMIT=5".
-pub fn play(scene: fn()) {
-  settings: [Str] = [
-    "ADMIN_EMAIL=admin@example.com",
-    "ADMIN_PASSWORD=a-password",
-    "SMTP={scenarios.mail_relay_address("smtp")}",
-    "MAIL_FROM=app@example.com",
-    "SITE_URL=https://app.example",
-  ]
-
-  scenarios.run(main, settings: settings, scene)
-}
+import ./helpers { joined, play, signed_in }
 
 test "each link in the top bar opens its screen, and moves the focus to its heading"
     with scenarios, test_tabs {

@@ -7,12 +7,10 @@ import server/scenarios { TestClient, kill }
 import ../share/moves { Move }
 import ../share/pretend_page { DrawnItem, Jumps }
 import ../share/shortest
-import ./account { joined, signed_in }
 import ./attempt { Attempt }
-import ./exercises { Details, as_seen, publish }
+import ./exercises { Details }
 import ./habits
-import ./main { play }
-import ./people { id_of }
+import ./helpers { as_seen, every_button, id_of, joined, play, publish, rewrite, signed_in }
 import ./practice
 import ./progress { Record, Score }
 import ./reports
@@ -289,7 +287,7 @@ fn Learner.go_on(edit self, route: [Move], gives_up: Bool) {
   number = @tries.size
   edit tried = @tries[number - 1]
   for move in route {
-    pressing = Server.practice.press(number, tried.stops.size, move, Move.all)
+    pressing = Server.practice.press(number, tried.stops.size, move, every_button)
     if tried.has_ended or not tried.page.allows(move) {
       expect @client.send(pressing) fails e and e.kind is :invalid
     } else {
@@ -299,7 +297,7 @@ fn Learner.go_on(edit self, route: [Move], gives_up: Bool) {
   }
 
   if gives_up and not tried.has_ended {
-    @client.send(Server.practice.give_up(number, tried.stops.size, Move.all))
+    @client.send(Server.practice.give_up(number, tried.stops.size, every_button))
     tried.has_ended = true
   }
 }
@@ -307,9 +305,9 @@ fn Learner.go_on(edit self, route: [Move], gives_up: Bool) {
 fn Learner.call_outdated(self, move: Move) {
   for index, tried in @tries {
     seen = tried.stops.size - 1
-    expect @client.send(Server.practice.press(index + 1, seen, move, Move.all)) fails e
+    expect @client.send(Server.practice.press(index + 1, seen, move, every_button)) fails e
       and e.kind is :invalid
-    expect @client.send(Server.practice.give_up(index + 1, seen, Move.all)) fails e
+    expect @client.send(Server.practice.give_up(index + 1, seen, every_button)) fails e
       and e.kind is :invalid
   }
 }

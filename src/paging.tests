@@ -1,10 +1,9 @@
 // Scenes in which a table has more rows than fit on a page.
 import test_tabs { BrowserTab, css }
 import server/scenarios { TestClient, wait }
-import ./account { signed_in }
-import ./exercises { Details, as_seen, library }
-import ./main { play }
-import ./people { id_of }
+import ./exercises { Details }
+import ./helpers { as_seen, id_of, library, play, signed_in }
+import ./people
 
 // These sort as they're numbered.
 fn name_at(index: Int) -> Text { "row{index.zero_pad(3)}" }

@@ -3,20 +3,9 @@ import calls { Edit }
 import tasks
 import server/scenarios { TestClient, kill, wait }
 import ../share/pretend_page { Jumps }
-import ./account { joined, signed_in }
-import ./exercises { Details, as_seen, library, publish }
-import ./main { play }
-
-pub const by_headings: List<Move> = [:next_heading, :next_heading, :next_link]
-
-// Starts an attempt, makes these moves, and returns its number.
-pub fn walk(learner: TestClient, exercise_id: Str, route: [Move]) -> Int {
-  number = learner.send(Server.practice.start(exercise_id))
-  for done, move in route {
-    _ = learner.send(Server.practice.press(number, done, move, Move.all))
-  }
-
-  number
+import ./exercises { Details }
+import ./helpers {
+  as_seen, by_headings, every_button, joined, library, play, publish, rewrite, signed_in, walk,
 }
 
 fn first_attempt(learner: TestClient) -> ShownAttempt {
@@ -29,11 +18,11 @@ test "the shortest route comes only on finishing or giving up" with scenarios {
     _ = (walk(ann, id, by_headings[..2]), walk(bo, id, []))
     expect first_attempt(ann).review is none
 
-    _ = ann.send(Server.practice.press(1, 2, :next_link, Move.all))
+    _ = ann.send(Server.practice.press(1, 2, :next_link, every_button))
     expect first_attempt(ann).review?.is_reached == true
     expect first_attempt(bo).review is none
 
-    bo.send(Server.practice.give_up(1, 0, Move.all))
+    bo.send(Server.practice.give_up(1, 0, every_button))
     expect first_attempt(bo).review?.is_reached == false
     expect first_attempt(bo).review?.shortest == by_headings
   })
@@ -45,12 +34,12 @@ test "an attempt keeps its page and its jumps, whatever becomes of the exercise"
     id = publish(tutor, library)
     _ = walk(ann, id, [:next_heading])
     easier = Details { ..library, lines: "field: Search\nlink: Renew", jumps: Jumps {} }
-    _ = tutor.send(Server.exercises.update(id, Edit.of(library, easier)))
+    _ = rewrite(tutor, id, easier)
     if each(false, true) { tutor.send(Server.exercises.delete(as_seen(tutor, id))) }
 
-    expect ann.send(Server.practice.press(1, 1, :next_field, Move.all)) fails e
+    expect ann.send(Server.practice.press(1, 1, :next_field, every_button)) fails e
       and e.message.contains("switched off")
-    ann.send(Server.practice.give_up(1, 1, Move.all))
+    ann.send(Server.practice.give_up(1, 1, every_button))
     expect first_attempt(ann).review?.shortest == by_headings
   })
 }
@@ -69,8 +58,10 @@ test "of starts and moves that are sent at once, only one of each counts" with s
     (id, ann) = (publish(signed_in("admin"), library), joined("ann"))
     simulate(only: [], () => {
       expect tasks.map_index(3, _ => ann.send(Server.practice.start(id))) == [1, 1, 1]
-      replies =
-        tasks.map_index(3, _ => ann.post_call(Server.practice.press(1, 0, :next_item, Move.all)))
+      replies = tasks.map_index(
+        3,
+        _ => ann.post_call(Server.practice.press(1, 0, :next_item, every_button)),
+      )
       expect replies.count(reply => reply.status() == 200) == 1
     })
 
@@ -85,9 +76,9 @@ test "of a last move and a give-up that are sent at once, one ends the attempt" 
     pressing = each(0, 1)
     accepted = simulate(only: [], () => tasks.map_index(2, index => {
       reply = if index == pressing {
-        ann.post_call(Server.practice.press(1, 2, :next_link, Move.all))
+        ann.post_call(Server.practice.press(1, 2, :next_link, every_button))
       } else {
-        ann.post_call(Server.practice.give_up(1, 2, Move.all))
+        ann.post_call(Server.practice.give_up(1, 2, every_button))
       }
 
       reply.status() == 200
@@ -104,8 +95,8 @@ test "a move counts once, even if the server crashes or its disk fails" with sce
     ann = joined("ann")
     _ = walk(ann, publish(signed_in("admin"), library), by_headings[..2])
     same_call = ann.with_header("idempotency-key", "last-move")
-    _ = simulate(() => same_call.post_call(Server.practice.press(1, 2, :next_link, Move.all)))
-    _ = same_call.send(Server.practice.press(1, 2, :next_link, Move.all))
+    _ = simulate(() => same_call.post_call(Server.practice.press(1, 2, :next_link, every_button)))
+    _ = same_call.send(Server.practice.press(1, 2, :next_link, every_button))
     kill()
     scenarios.start([])
     expect first_attempt(ann).trail.map(heard => heard.move) == by_headings

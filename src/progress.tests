@@ -2,16 +2,10 @@ import test_tabs { BrowserTab, css }
 import server/scenarios { TestClient }
 import ../share/moves { Move }
 import ../share/pretend_page { Jumps }
-import ./account { joined, signed_in }
-import ./exercises { Details, library, publish }
-import ./main { play }
-import ./practice { by_headings, walk }
-
-pub const by_links: List<Move> = List.filled(5, Move.next_link)
-
-// A table's rows, each with its cells joined.
-pub fn rows_of(cells: [Text], width: Int) -> List<Text> {
-  cells.chunks(width).map(row => row.join(" | "))
+import ./exercises { Details }
+import ./helpers {
+  by_headings, by_links, give_up_after, joined, library, play, publish, rows_of, short_library,
+  signed_in, walk,
 }
 
 expect best_of([:under_way]) is none
@@ -101,24 +95,12 @@ test "an attempt that's finished late counts, however long ago it began" with sc
   })
 }
 
-// Next heading is a shortcut from the top, and from each of the next two items.
-pub const short_library = Details {
-  title: "Library",
-  lines: "link: Home\ntext: Welcome\ntext: Open daily\nheading: Hours",
-  target: "heading: Hours",
-  jumps: Jumps {},
-}
-
 // This has no shortcut.
 const notice = Details {
   title: "Notice",
   lines: "text: One\ntext: Two",
   target: "text: Two",
   jumps: Jumps {},
-}
-
-fn give_up_after(learner: TestClient, exercise_id: Str, route: [Move]) {
-  learner.send(Server.practice.give_up(walk(learner, exercise_id, route), route.size, Move.all))
 }
 
 // Returns Ann, who has walked to the short library's heading item by item, and that exercise's id.

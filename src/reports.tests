@@ -1,12 +1,12 @@
 import test_tabs { css }
 import server/scenarios { becomes_true }
 import ../share/moves { Move }
-import ./account { joined, signed_in }
-import ./exercises { library, publish }
-import ./main { play }
-import ./people { invited }
-import ./practice { by_headings, walk }
-import ./progress { by_links, rows_of }
+import ./helpers {
+  by_headings, by_links, every_button, give_up_after, invited, joined, library, play, publish,
+  rows_of, signed_in, walk,
+}
+import ./people
+import ./practice
 
 test "a tutor sees which jumps each learner neglects" with scenarios, test_tabs {
   play(() => {
@@ -40,7 +40,7 @@ test "an exercise has each learner's first try beside their best" with scenarios
     (id, other_id) = (publish(tutor, library), publish(tutor, library))
     _ = (walk(ann, other_id, by_headings), walk(joined("cy"), other_id, []), walk(tutor, id, []))
     _ = (walk(ann, id, by_links), walk(ann, id, by_headings), walk(ann, id, []))
-    bo.send(Server.practice.give_up(walk(bo, id, [:next_item]), 1, Move.all))
+    give_up_after(bo, id, [:next_item])
 
     tab = tutor.open_tab("/exercises/{id}")
     expect rows_of(tab.texts(css("td")), 4) == [
@@ -57,11 +57,11 @@ test "a tutor watches a route as it's made, and another learner can't" with scen
     (tutor, (ann, ann_id), bo) = (signed_in("admin"), invited("ann"), joined("bo"))
     _ = walk(ann, publish(tutor, library), [])
     tab = tutor.open_tab("/learners/{ann_id}/attempts/1")
-    _ = ann.send(Server.practice.press(1, 0, :next_heading, Move.all))
+    _ = ann.send(Server.practice.press(1, 0, :next_heading, every_button))
     expect becomes_true(5s, () => tab.is_visible("Next heading. Heading: Welcome."))
 
     expect bo.open_tab("/learners/{ann_id}/attempts/1").is_visible("That's only for tutors.")
     expect bo.open_tab("/attempts/1").is_visible("There's no such attempt.")
-    expect tutor.send(Server.practice.give_up(1, 1, Move.all)) fails e and e.kind is :not_found
+    expect tutor.send(Server.practice.give_up(1, 1, every_button)) fails e and e.kind is :not_found
   })
 }

@@ -1,8 +1,7 @@
 import test_tabs { css }
 import server/scenarios
 import ../share/shortest
-import ./account { joined, signed_in }
-import ./main { play }
+import ./helpers { joined, play, signed_in }
 
 fn solved(sample: Details) -> Text {
   shortest.route(exercises.content_of(sample).page).map(move => move.label).join(", ")

@@ -5,14 +5,14 @@ import server/private_rows { Private }
 import server/scenarios { TestClient, becomes_true, kill }
 import ../share/moves { Move }
 import ../share/pretend_page { DrawnPage, Jumps, PretendPage }
-import ./account { joined, signed_in }
 import ./attempt { Attempt }
-import ./exercises { Details, as_seen, publish }
-import ./main { play }
-import ./people { invited }
-import ./practice { walk }
+import ./exercises { Details }
+import ./helpers {
+  as_seen, every_button, give_up_after, invited, joined, play, publish, rewrite, signed_in, walk,
+}
 import ./progress
 import ./state { Content, Exercise }
+import ./practice
 
 // Its shortest route is Next field so many times, and then Next item.
 fn form(title: Str, fields: Int) -> Details {
@@ -32,15 +32,6 @@ fn suggested(user: TestClient) -> List<Text> {
     .map(it => { "{it.title} {it.figures.uses}/{it.figures.moves}" })
 }
 
-fn give_up_at_once(learner: TestClient, id: Str) {
-  learner.send(Server.practice.give_up(walk(learner, id, []), 0, Move.all))
-}
-
-fn rewrite(tutor: TestClient, id: Str, details: Details) {
-  saved = tutor.send(Server.exercises.to_edit(id))
-  _ = tutor.send(Server.exercises.update(id, Edit.of(saved, details)))
-}
-
 test "the three that use a jump most are suggested, and ties go to the first written"
     with scenarios {
   play(() => {
@@ -48,12 +39,12 @@ test "the three that use a jump most are suggested, and ties go to the first wri
     (ann, first_id) = after_first_form(tutor)
     _ = tutor.send(Server.exercises.add(form("Draft", 9)))
     for (title, fields) in [("Zoo", 2), ("Bank", 2), ("Tax", 10), ("Art", 2)] {
-      give_up_at_once(ann, publish(tutor, form(title, fields)))
+      give_up_after(ann, publish(tutor, form(title, fields)), [])
     }
 
     expect suggested(ann) == ["Tax 10/11", "Zoo 2/3", "Bank 2/3"]
-    rewrite(tutor, first_id, form("First", 2))
-    give_up_at_once(ann, first_id)
+    _ = rewrite(tutor, first_id, form("First", 2))
+    give_up_after(ann, first_id, [])
     expect suggested(ann) == ["Tax 10/11", "First 2/3", "Zoo 2/3"]
     kill()
     scenarios.start([])
@@ -70,7 +61,7 @@ test "an exercise is suggested once the learner ends an attempt at it, and durin
     expect suggested(ann) == ["First 1/2"]
     number = walk(ann, id, [:next_item])
     expect suggested(ann) == ["First 1/2"]
-    ann.send(Server.practice.give_up(number, 1, Move.all))
+    ann.send(Server.practice.give_up(number, 1, every_button))
     expect suggested(ann) == ["Second 2/3", "First 1/2"]
     _ = walk(ann, id, [])
     expect suggested(ann) == ["Second 2/3", "First 1/2"]
@@ -87,11 +78,11 @@ test "a new page, target or jump withholds the exercise again, but a new title d
       Details { ..first, target: "field: Box 0" },
       Details { ..first, jumps: Jumps { wrap: true } },
     ] {
-      rewrite(tutor, id, edited)
+      _ = rewrite(tutor, id, edited)
       expect suggested(ann).is_empty()
     }
 
-    rewrite(tutor, id, Details { ..first, title: "Renamed", instructions: "Go on." })
+    _ = rewrite(tutor, id, Details { ..first, title: "Renamed", instructions: "Go on." })
     expect suggested(ann) == ["Renamed 1/2"]
   })
 }
@@ -101,8 +92,8 @@ test "an attempt that ends after an edit doesn't bring up the new page" with sce
     tutor = signed_in("admin")
     (ann, id) = after_first_form(tutor)
     number = walk(ann, id, [])
-    rewrite(tutor, id, form("First", 2))
-    ann.send(Server.practice.give_up(number, 0, Move.all))
+    _ = rewrite(tutor, id, form("First", 2))
+    ann.send(Server.practice.give_up(number, 0, every_button))
     expect suggested(ann).is_empty()
   })
 }
@@ -228,7 +219,7 @@ test "a learner's lines name an exercise only once she has finished it or given 
     number = walk(school.learner, refill_id, [])
     expect lines(school.own_screen()) == own
 
-    school.learner.send(Server.practice.give_up(number, 0, Move.all))
+    school.learner.send(Server.practice.give_up(number, 0, every_button))
     expect lines(school.own_screen()) == [own[0], sample_lines[1]]
     _ = walk(school.learner, refill_id, [:next_item])
     expect lines(school.own_screen()) == [own[0], sample_lines[1]]
@@ -251,7 +242,7 @@ test "exercises that a learner hasn't ended take none of his three places"
       "Next field: Bank form (4 of 4 moves), Test form (4 of 4 moves) and Tax form (4 of 4 moves).",
     ]
 
-    rewrite(tutor, id, Details { ..short, target: "field: Box 0" })
+    _ = rewrite(tutor, id, Details { ..short, target: "field: Box 0" })
     expect lines(school.own_screen()) == ["Next field: no exercise to suggest."]
   })
 }
@@ -317,7 +308,7 @@ test "a published copy is named to the tutor, and to the learner once she has en
       == "Next heading: The town library (3 of 5 moves), Copy of The town library (3 of 5 moves) and The island ferry (2 of 3 moves)."
 
     expect lines(school.own_screen()) == sample_lines
-    give_up_at_once(school.learner, copy_id)
+    give_up_after(school.learner, copy_id, [])
     own = school.own_screen()
     expect lines(own) == lines(tutors)
     click_title(own, "Copy of The town library")
