@@ -19,14 +19,21 @@ fn largest_exercise() -> Exercise {
   Exercise { author_id: "tess", content, is_published: true }
 }
 
+// An attempt at the largest page, which has no moves yet.
+fn begun(exercise_id: Str, started: Moment = Moment.epoch()) -> Attempt {
+  Attempt { exercise_id, content: largest_exercise().content, started }
+}
+
+fn save_for_ann(edit db: State, number: Int, tried: Attempt) {
+  db.attempts.put(("ann", number), Private("ann", tried))
+}
+
 // Ann has given up the largest exercise 100 times.
 fn long_history() -> State {
   var db = State {}
   db.exercises.insert("largest", largest_exercise())
-  content = largest_exercise().content
-  ended =
-    Attempt { exercise_id: "largest", content, started: Moment.epoch() }.given_up(0, Moment.epoch())
-  for number in 1..=100 { db.attempts.insert(("ann", number), Private("ann", ended)) }
+  ended = begun("largest").given_up(0, Moment.epoch())
+  for number in 1..=100 { save_for_ann(edit db, number, ended) }
   db
 }
 
@@ -54,28 +61,13 @@ test "a list of exercises doesn't hold their pages" {
 
 test "suggestions hold neither the exercises' pages nor the attempts'" {
   var db = long_history()
-  ended = Attempt {
-    exercise_id: "",
-    content: largest_exercise().content,
-    started: Moment.epoch(),
-  }.given_up(0, Moment.epoch())
-
   for number in 1..=100 { db.exercises.insert("more {number}", largest_exercise()) }
   for number in 97..=100 {
-    db.attempts.insert(("ann", number + 5), Private("ann", Attempt {
-      ..ended,
-      exercise_id: "more {number}",
-    }))
+    save_for_ann(edit db, number + 5, begun("more {number}").given_up(0, Moment.epoch()))
   }
 
-  began = Attempt {
-    exercise_id: "deleted",
-    content: largest_exercise().content,
-    started: Moment.epoch(),
-  }
-
-  missed = began.after_move(0, :next_item, began.started).given_up(1, began.started)
-  db.attempts.insert(("ann", 101), Private("ann", missed))
+  missed = begun("deleted").after_move(0, :next_item, Moment.epoch()).given_up(1, Moment.epoch())
+  save_for_ann(edit db, 101, missed)
 
   // Its page has been edited, so every one of her attempts is compared with it.
   var edited = largest_exercise()
@@ -89,10 +81,9 @@ test "suggestions hold neither the exercises' pages nor the attempts'" {
 
 test "an attempt that was saved without the time of its end counts from when it began" {
   var db = long_history()
-  content = largest_exercise().content
-  began = Attempt { exercise_id: "largest", content, started: Moment.epoch() + 1h }
-  ended = began.after_move(0, :next_heading, began.started)
+  started = Moment.epoch() + 1h
+  ended = begun("largest", started: started).after_move(0, :next_heading, started)
   outcome = ended.outcome.map(it => Outcome { ..it, ended: none })
-  db.attempts.put(("ann", 1), Private("ann", Attempt { ..ended, outcome }))
+  save_for_ann(edit db, 1, Attempt { ..ended, outcome })
   expect progress.my_record(backend.fake_user("ann"), db).habits.sum(it => it.taken) == 1
 }
