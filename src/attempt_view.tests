@@ -2,7 +2,10 @@
 import test_tabs { BrowserTab, css }
 import server/scenarios { TestClient, becomes_true, wait }
 import ./exercises { Details }
-import ./helpers { ann_practicing, every_button, library, play, speech }
+import ./helpers {
+  ann_practicing, as_seen, every_button, joined, library, play, publish, signed_in, speech,
+  two_items, walk,
+}
 import ./practice
 
 test "each press says where it landed, and leaves the focus on its button"
@@ -150,6 +153,25 @@ test "giving up asks first, and then shows the route" with scenarios, test_tabs 
     expect tab.texts(css("h1")) == ["Gave up after 3 moves. The shortest route takes 3."]
     expect tab.is_focused(css("h1"))
     expect tab.is_visible("Next heading twice, to the heading “Borrowing”.")
+  })
+}
+
+test "an attempt at an exercise that's been unpublished can be finished, but not tried again"
+    with scenarios, test_tabs {
+  play(() => {
+    (tutor, ann) = (signed_in("admin"), joined("ann"))
+    id = publish(tutor, two_items("Form", "field: Name"))
+    _ = walk(ann, id, [:next_item])
+    tutor.send(Server.exercises.set_published(as_seen(tutor, id), false))
+
+    tab = ann.open_tab("/")
+    expect tab.is_visible("Your tutor hasn't published any exercises yet.")
+    tab.click("Your progress")
+    tab.click("Form")
+    tab.click("Next item")
+    expect tab.texts(css("h1")) == ["Target reached in 2 moves. The shortest route takes 1."]
+    tab.click("Try again")
+    expect tab.has_text(css("body"), "That exercise isn't available any more.")
   })
 }
 

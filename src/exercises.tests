@@ -30,6 +30,16 @@ test "another tutor can copy an exercise, but only its author or an admin change
   })
 }
 
+test "a copy is a draft, whose title says that it's a copy if there's room" with scenarios {
+  (length, beginning) = each((72, "Copy of "), (73, ""))
+  play(() => {
+    (tutor, title) = (signed_in("admin"), "é".repeat(length))
+    copy_id = tutor.send(Server.exercises.duplicate(publish(tutor, Details { ..library, title })))
+    copied = tutor.send(Server.exercises.sheet(copy_id)).exercise
+    expect copied.title == "{beginning}{title}" and not copied.is_published
+  })
+}
+
 test "an exercise isn't saved, published or deleted from a screen that's behind" with scenarios {
   play(() => {
     tutor = signed_in("admin")
@@ -110,6 +120,13 @@ test "but a space, a symbol or a mark by itself can be heard" {
   (a, b) = each(("We're", "Were"), ("C", "C++"), ("«", "»"), ("-", "+"))
   expect not are_twins(a, b)
   expect not are_twins("Part 1.5", each("Part 15", "Part 1 5", "Part -1.5"))
+}
+
+test "brackets, quotes and a dash at the end make twins, but symbols, accents and numbers don't" {
+  expect are_twins("(Back)", "Back") and not are_twins("<Back>", "Back")
+  expect are_twins("¿Qué?", "QUÉ") and not are_twins("Qué", "Que")
+  expect are_twins("Grade A-", "Grade A") and are_twins("1,000", "“1,000”")
+  expect not are_twins("1,000", "1 000") and not are_twins("9:30", "9 30")
 }
 
 expect are_twins("?", "…")

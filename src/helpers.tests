@@ -98,6 +98,11 @@ pub const short_library = Details {
   jumps: Jumps {},
 }
 
+// A page of a greeting and then its target, with the usual jumps.
+pub fn two_items(title: Str, target: Str) -> Details {
+  Details { title, lines: "text: Hello\n{target}", target }
+}
+
 // Returns the new exercise's id.
 pub fn publish(tutor: TestClient, details: Details) -> Text {
   id = tutor.send(Server.exercises.add(details))

@@ -128,6 +128,25 @@ test "the help lists a level's keys, and holding one down is one move" with scen
   })
 }
 
+test "the help lists each move's keys, in the order of the buttons" with scenarios, test_tabs {
+  play(() => {
+    (_, tab) = ann_practicing(news_with(Jumps { fields: false, level_2: true, level_5: true }))
+    tab.click("Keys for the moves")
+    expect rows_of(tab.texts(css("details :is(dt, dd)")), 2) == [
+      "Previous item | ↑",
+      "Next item | ↓",
+      "Previous heading | Shift H",
+      "Next heading | H",
+      "Previous link | Shift K",
+      "Next link | K",
+      "Previous heading level 2 | Shift 2",
+      "Next heading level 2 | 2",
+      "Previous heading level 5 | Shift 5",
+      "Next heading level 5 | 5",
+    ]
+  })
+}
+
 test "a jump by level wraps, and has its own habit even where Previous heading is suggested"
     with scenarios, test_tabs {
   play(() => {

@@ -5,7 +5,8 @@ import server/scenarios { TestClient, kill, wait }
 import ../share/pretend_page { Jumps }
 import ./exercises { Details }
 import ./helpers {
-  as_seen, by_headings, every_button, joined, library, play, publish, rewrite, signed_in, walk,
+  as_seen, by_headings, every_button, joined, library, play, publish, rewrite, signed_in, two_items,
+  walk,
 }
 
 fn first_attempt(learner: TestClient) -> ShownAttempt {
@@ -41,6 +42,31 @@ test "an attempt keeps its page and its jumps, whatever becomes of the exercise"
       and e.message.contains("switched off")
     ann.send(Server.practice.give_up(1, 1, every_button))
     expect first_attempt(ann).review?.shortest == by_headings
+  })
+}
+
+test "an old screen is asked to reload before all else, and an outdated position comes next"
+    with scenarios {
+  play(() => {
+    ann = joined("ann")
+    _ = walk(ann, publish(signed_in("admin"), two_items("Form", "field: Name")), [:next_item])
+    expect ann.send(Server.practice.press(1, 0, :next_level_2, every_button)) fails e
+      and e.message
+        == "You had already moved on, perhaps in another window, so that press wasn't counted."
+
+    steps_only: List<Move> = [:previous_item, :next_item]
+    for has_ended in [false, true] {
+      if has_ended { ann.send(Server.practice.give_up(1, 1, every_button)) }
+      for moves_seen in [1, 0] {
+        expect ann.send(Server.practice.press(1, moves_seen, :next_item, steps_only)) fails e
+          and e.message == "This page is out of date. Please reload it."
+        expect ann.send(Server.practice.give_up(1, moves_seen, steps_only)) fails e
+          and e.message == "This page is out of date. Please reload it."
+      }
+    }
+
+    expect ann.send(Server.practice.press(2, 0, :next_item, steps_only)) fails e
+      and e.message == "There's no such attempt."
   })
 }
 

@@ -1,9 +1,9 @@
-import test_tabs { css }
+import test_tabs { css, open_tab }
 import server/scenarios { becomes_true }
 import ../share/moves { Move }
 import ./helpers {
   by_headings, by_links, every_button, give_up_after, invited, joined, library, play, publish,
-  rows_of, signed_in, walk,
+  rows_of, sign_in_by_form, signed_in, speech, two_items, walk,
 }
 import ./people
 import ./practice
@@ -49,6 +49,31 @@ test "an exercise has each learner's first try beside their best" with scenarios
     ]
     tab.click("ann's first try")
     expect tab.is_visible("ann's route: 5 moves")
+  })
+}
+
+test "a disabled learner leaves the reports, and comes back with all that she had"
+    with scenarios, test_tabs {
+  play(() => {
+    (tutor, (ann, ann_id)) = (signed_in("admin"), invited("ann"))
+    id = publish(tutor, two_items("Form", "field: Name"))
+    _ = (walk(ann, id, [:next_item, :next_item]), walk(ann, id, [:next_item]))
+    record = ann.send(Server.progress.my_record())
+
+    tutor.send(Server.people.set_disabled(ann_id, true))
+    expect tutor.open_tab("/learners").has_text(css("main"), "There are no learners yet.")
+    expect tutor.open_tab("/exercises/{id}").texts(css("td")).is_empty()
+
+    tutor.send(Server.people.set_disabled(ann_id, false))
+    expect tutor.open_tab("/learners").texts(css("td")) == ["ann", "Next field missed 1 of 1", "2"]
+    expect tutor.open_tab("/exercises/{id}").texts(css("td"))
+      == ["ann", "2 moves, 1 extra", "2 moves, 1 extra", "2"]
+    expect tutor.send(Server.reports.learner(ann_id)).record == record
+
+    tab = open_tab("/", browser: "ann's own")
+    sign_in_by_form(tab, "ann", "a-password")
+    tab.click("Continue Form")
+    expect tab.address() == "/attempts/2" and speech(tab) == ["Text: Hello.", "1 move."]
   })
 }
 

@@ -8,7 +8,8 @@ import ../share/pretend_page { DrawnPage, Jumps, PretendPage }
 import ./attempt { Attempt }
 import ./exercises { Details }
 import ./helpers {
-  as_seen, every_button, give_up_after, invited, joined, play, publish, rewrite, signed_in, walk,
+  as_seen, every_button, give_up_after, invited, joined, play, publish, rewrite, signed_in,
+  two_items, walk,
 }
 import ./progress
 import ./state { Content, Exercise }
@@ -202,6 +203,29 @@ test "both screens have a line for each neglected jump, in the sentence's order"
         "Worth practicing: Next heading, Next field, Next heading by level, Previous link and Next link."
       )
     }
+  })
+}
+
+test "the most missed jump comes first, and ties keep the order of the table of habits"
+    with scenarios, test_tabs {
+  play(() => {
+    tutor = signed_in("admin")
+    form_id = publish(tutor, two_items("Form", "field: Name"))
+    _ = publish(tutor, two_items("Links", "link: Map"))
+    _ = publish(tutor, two_items("Paper", "heading: News"))
+    heading: Text = "Next heading: Paper (1 of 1 move)."
+    link: Text = "Next link: Links (1 of 1 move)."
+    field: Text = "Next field: Form (1 of 1 move)."
+
+    school = after_stepping(tutor, "ann")
+    tab = school.own_screen()
+    expect tab.is_visible("Worth practicing: Next heading, Next link and Next field.")
+    expect lines(tab) == [heading, link, field]
+
+    _ = walk(school.learner, form_id, [:next_item, :next_item])
+    tab.reload()
+    expect tab.is_visible("Worth practicing: Next field, Next heading and Next link.")
+    expect lines(tab) == [field, heading, link]
   })
 }
 

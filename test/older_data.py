@@ -10,8 +10,10 @@ before_levels is from the last build whose headings had no levels. There Di fini
 before_marks is from the last build that told "Hours—Saturday" from "Hours — Saturday". There the
 admin published a page with both.
 """
+import json
 import pathlib
 import tarfile
+import urllib.error
 
 from built_server import ALL_MOVES, call, serving
 
@@ -85,6 +87,24 @@ def check_twins():
     assert [row["is_published"] for row in call("exercises/list")] == [True]
 
 
+def set_published(id, is_published):
+    call("exercises/set_published", seen=call("exercises/sheet", id=id)["exercise"], is_published=is_published)
+
+
+def check_twins_stay_unpublished():
+    [row] = call("exercises/list")
+    assert row["title"] == "Hours"
+    set_published(row["id"], False)
+    try:
+        set_published(row["id"], True)
+    except urllib.error.HTTPError as refusal:
+        message = json.load(refusal)["message"]
+        assert message == "Another item reads the same as the target. Edit the page before you publish it."
+    else:
+        raise AssertionError("It was published again.")
+    assert [row["is_published"] for row in call("exercises/list")] == [False]
+
+
 def serving_from(name):
     data = pathlib.Path(name)
     data.mkdir(mode=0o700)
@@ -104,3 +124,4 @@ with serving_from("before_levels"):
 
 with serving_from("before_marks"):
     check_twins()
+    check_twins_stay_unpublished()
