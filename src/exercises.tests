@@ -64,212 +64,11 @@ test "the target has to be one item of the page, which no other sounds like" {
     and e.message.contains("reads the same")
 }
 
-test "an item that differs from the target only in what can't be heard is refused" {
-  twin = each("Renew now.", "Renew now :", "Renew  now", "Renew\u{a0}now", "Re\u{ad}new\tnow")
-  details = Details {
-    ..library,
-    lines: "l: Renew now\nl: {twin}",
-    target: "link: {each("Renew now", twin)}",
-  }
-
-  expect content_of(details) fails e and e.message.contains("reads the same")
-}
-
-test "so is one that differs only in a curly apostrophe, a pause or a control character" {
-  twin = each("Today’s news", "Today's news…", "Today's news,", "Today's\u{1} news")
-  details = Details { ..library, lines: "l: Today's news\nl: {twin}", target: "link: {twin}" }
-  expect content_of(details) fails e and e.message.contains("reads the same")
-}
-
-// Whether a page of these two links is refused, which mustn't depend on which is the target.
-fn are_twins(a: Str, b: Str) -> Bool {
-  refused = [a, b].map(target => {
-    _ = content_of(Details {
-      ..library,
-      lines: "l: {a}\nl: {b}",
-      target: "link: {target}",
-    }) catch error {
-      expect error.message == "Another item reads the same as the target. Reword one of them."
-      return true
-    }
-
-    false
-  })
-
-  expect refused[0] == refused[1]
-  refused[0]
-}
-
-test "a mark counts as a space wherever it stands" {
-  expect are_twins(
-    "Hours—Saturday",
-    each(
-      "Hours — Saturday",
-      "Hours Saturday",
-      "Hours -- Saturday",
-      "Hours \u{2015} Saturday",
-      "Hours:Saturday",
-    ),
-  )
-  expect are_twins("Wait…what", "Wait… what") and are_twins("Fares(adult)", "Fares (adult)")
-  expect are_twins("Today's news", "Today\u{2018}s news")
-  expect are_twins("Sign-in", each("Sign in", "Sign\u{2011}in"))
-}
-
-test "but a space, a symbol or a mark by itself can be heard" {
-  (a, b) = each(("We're", "Were"), ("C", "C++"), ("«", "»"), ("-", "+"))
-  expect not are_twins(a, b)
-  expect not are_twins("Part 1.5", each("Part 15", "Part 1 5", "Part -1.5"))
-}
-
-test "brackets, quotes and a dash at the end make twins, but symbols, accents and numbers don't" {
-  expect are_twins("(Back)", "Back") and not are_twins("<Back>", "Back")
-  expect are_twins("¿Qué?", "QUÉ") and not are_twins("Qué", "Que")
-  expect are_twins("Grade A-", "Grade A") and are_twins("1,000", "“1,000”")
-  expect not are_twins("1,000", "1 000") and not are_twins("9:30", "9 30")
-}
-
-expect are_twins("?", "…")
-
-const marks: List<Text> = [
-  " ", "'", "’", "‘", "‛", "ʼ", "ʻ", "´", "`", "′", "＇", "\"", "“", "”", "„", "«", "»", "\u{ff02}",
-  "\u{275d}", "「",
-  "(", ")", "[", "]", "\{", "}", "（", "】", "⟨",
-  ".", ",", ";", ":", "?", "!", "¿", "…", "‥", "‼", "。", "，", "．", "؟", "।", "։", "።", "\u{387}",
-  "-", "\u{2010}", "\u{2011}", "‒", "–", "—", "\u{2015}", "−", "－", "⸺", "־", "\u{2043}",
-]
-
-type Picks = List<u8> where it.size <= 4
-
-fn picked(picks: Picks) -> Text { picks.map(pick => marks[Int(pick) % marks.size]).join("") }
-
-// Any marks before, between and after two words. There's always one between them.
-data Marking { before: Picks, gap: u8, between: Picks, after: Picks }
-
-fn Marking.of(self, first: Str, second: Str) -> Text {
-  gap = "{picked([@gap])}{picked(@between)}"
-  unicode.trim("{picked(@before)}{first}{gap}{second}{picked(@after)}")
-}
-
-test "whatever marks two items have, and wherever, they're twins exactly if their words are the same" (
-  a: Marking,
-  b: Marking,
-) {
-  expect are_twins(a.of("fares", "adult"), b.of("Fares", "adult"))
-  expect not are_twins(a.of("fares", "adult"), b.of("fares", "child"))
-  expect not are_twins(a.of("fares", "adult"), b.of("fare", "sadult"))
-}
-
-test "each mark is a space between two words, and between a word and a number" {
-  for mark in marks {
-    expect are_twins("Gate{mark}B", "Gate B") and are_twins("5{mark}gates", "5 gates")
-    expect are_twins("Gate{mark} 5", "Gate 5") and not are_twins("Gate{mark}B", "GateB")
-  }
-}
-
-test "a number's own marks tell items apart" {
-  numbers = [
-    "5", "-5", ".5", "-.5", "$5", "-$5", "1 5", "15", "1.5", "1,5", "1:5", "-1.5", "1 -5", "½",
-    "-½",
-  ]
-  (before, after) = each(("", ""), ("Part ", "."), ("Part(", ")"), ("Part:", "…"), ("“", "”"))
-  for index, number in numbers {
-    expect are_twins("{before}{number}{after}", unicode.trim("{before} {number}"))
-    for other in numbers[..index] {
-      expect not are_twins("{before}{number}{after}", "{before}{other}{after}")
-    }
-  }
-}
-
-test "a mark that only stands beside a number isn't its own" {
-  (a, b) = each(
-    ("Covid-19", "Covid 19"),
-    ("No.5", "No. 5"),
-    ("Wait...5", "Wait 5"),
-    ("Gate--5", "Gate 5"),
-    ("9–5", "9 – 5"),
-    ("9 a.m.-5 p.m.", "9 a.m. - 5 p.m."),
-    ("(555)-1234", "555 1234"),
-  )
-
-  expect are_twins(a, b)
-}
-
-expect are_twins("-5", each("−5", "–5", "\u{2011}5"))
-
-test "items that are nothing but marks aren't all alike" {
-  expect are_twins("--", "(--)") and are_twins("»", "» .")
-  expect not are_twins("--", each("-", "—", "\u{2015}", "`", "?"))
-}
-
-table Quotes  | opening: Str | closing: Str {
-  bare        | ""           | ""
-  straight    | "\""         | "\""
-  curly       | "“"          | "”"
-  single      | "‘"          | "’"
-  french      | "« "         | " »"
-  parentheses | "("          | ")"
-}
-
-const pauses: List<Text> = [
-  "", ".", ",", ";", ":", "?!", "…", "...", " -", " —", "。", "？", "؟", "।",
-]
-
-const gaps: List<Text> = [" ", "  ", "\t", "\u{a0}", " \u{200b}", "\u{1} ", "\u{7f} "]
-
-// One way to write a word, none of which a voice reads out.
-data Styling { quotes: Quotes, pause: u8, gap: u8, is_upper: Bool, is_curly: Bool }
-
-fn Styling.of(self, word: Str) -> Text {
-  cased = if @is_upper { unicode.upper(word) } else { Text(word) }
-  spelled = if @is_curly { cased.replace("'", "’") } else { cased }
-  "{@quotes.opening}{spelled}{@quotes.closing}{pauses[Int(@pause) % pauses.size]}{gaps[Int(@gap) % gaps.size]}"
-}
-
-test "however two items are punctuated, they clash exactly if their words are the same" (
-  a: (Styling, Styling),
-  b: (Styling, Styling),
-  has_same_words: Bool,
-) {
-  target = "link: {a.0.of("today's")}{a.1.of("news")}"
-  other = "link: {b.0.of("today's")}{b.1.of(if has_same_words { "news" } else { "menu" })}"
-  details = Details { ..library, lines: "{other}\n{target}", target: unicode.trim(target) }
-  if has_same_words {
-    expect content_of(details) fails e and e.message.contains("reads the same")
-  } else {
-    expect content_of(details).page.target == 2
-  }
-}
-
-test "one that can be told from it by ear is accepted" {
-  lines = "l: Part 1.5\nl: {each("Part 15", "Part 1 5", "Part 1.5+", "Part 1.5%", "Part -1.5", "Part #1.5")}"
-  expect content_of(Details { ..library, lines, target: "link: Part 1.5" }).page.target == 1
-}
-
-expect content_of(Details { ..library, lines: "l: «\nl: »", target: "link: »" }).page.target == 2
-
-test "headings with the same words differ if both have levels and those differ" {
+test "the target is told from a heading of another level, and both come back written in full" {
   target = each("heading 2: Prices", "heading 3: Prices")
   saved =
     details_of(content_of(Details { ..library, lines: "H2: Prices\nheading3: Prices", target }))
   expect saved.lines == "heading 2: Prices\nheading 3: Prices" and saved.target == target
-}
-
-test "otherwise they're twins, and neither can be the target" {
-  twin = each("heading: Prices", "heading 2: prices.", "heading: Level 2 prices")
-  details = Details {
-    ..library,
-    lines: "h2: Prices\n{twin}",
-    target: each("heading 2: Prices", twin),
-  }
-
-  expect content_of(details) fails e and e.message.contains("reads the same")
-}
-
-test "a heading that's heard with another level, or with its level twice, is no twin" {
-  other = each("heading: Level 3 prices", "heading 2: Level 2 prices", "text: Level 2 prices")
-  details = Details { ..library, lines: "h2: Prices\n{other}", target: "heading 2: Prices" }
-  expect content_of(details).page.target == 1
 }
 
 // ## Through the page

@@ -1,4 +1,4 @@
-// Whether a listener can tell a page's target from its other items.
+// Whether a listener can tell a page's target from its other items. One that they can't is a twin.
 import unicode
 import ../share/pretend_page { Item, PretendPage }
 
@@ -20,57 +20,56 @@ fn spells_out(plain: Item, other: Item) -> Bool {
     and sound_of(plain.label) == sound_of("level {level} {other.label}")
 }
 
-// A mark counts as a space wherever it stands, unless it's a number's own, or there's nothing else.
+// A label is heard as its words, in any case, with each mark counting as a space. If that leaves
+// nothing, as in a link that's just "»", its marks are read out instead.
 fn sound_of(label: Str) -> Text {
-  written = tidied(label)
-  var spaced = "", before: Char? = none
-  for (at, c) in unicode.char_indices(written) {
-    if not is_mark(c) {
-      spaced.push_char(c)
-    } else if is_part_of_number(before, c, written[at + "{c}".size..]) {
-      spaced.push_char(if is_dash(c) { '-' } else { c })
-    } else {
-      spaced.push(' ')
+  visible = unicode.split_where(label, is_invisible).join("")
+  spaced = with_marks_as_spaces(unicode.name_key(visible))
+  if spaced.is_blank() { marks_read_out(visible) } else { unicode.words(spaced).join(" ") }
+}
+
+fn with_marks_as_spaces(text: Str) -> Text {
+  var spaced = ""
+  for word in unicode.words(text) {
+    // A number may begin after any quotes or brackets that open its word, as in »-5« or ¿.5?
+    rest = unicode.split_prefix_where(word, is_quote_or_bracket).1
+    var before: Char? = none
+    for (at, c) in unicode.char_indices(rest) {
+      if not is_mark(c) {
+        spaced.push_char(c)
+      } else if is_part_of_number(before, c, rest[at + c.utf8_size()..]) {
+        spaced.push_char(if dashes.has(c) { '-' } else { c })
+      } else {
+        spaced.push(' ')
+      }
+
+      before = c
     }
 
-    before = c
+    spaced.push(' ')
   }
 
-  if spaced.is_blank() { written } else { unicode.words(spaced).join(" ") }
+  spaced
 }
 
-// Leaves out case, extra spacing, invisible characters, and the commonest marks around a word. It's
-// all that is done to an item that's nothing but marks, so that "«" and "»" still differ.
-fn tidied(label: Str) -> Text {
-  visible = unicode.split_where(label, is_invisible).join("").replace("’", "'")
-  words = unicode.words(visible)
-  spoken = words.map(without_marks).filter(word => word is not ("" | "-" | "–" | "—"))
-  if not spoken.is_empty() { return unicode.name_key(spoken.join(" ")) }
-
-  // A mark is read out if it's all that there is, as in a link that's just "»".
-  unicode.split_suffix_where(words.join(" "), c => is_common_pause(c) or c == ' ').0
-}
-
-fn without_marks(word: Str) -> Text {
-  opened = unicode.split_prefix_where(word, is_quote_or_bracket).1
-  unicode.split_suffix_where(opened, c => is_quote_or_bracket(c) or is_common_pause(c)).0
-}
+// ## A number's own marks
 
 // The marks of 1.5, 1,000, 9:30, .5, -5 and -$5, but not those of "No.5", "Covid-19" or "9-5".
+// `before` is none at the start of a word.
 fn is_part_of_number(before: Char?, mark: Char, after: Str) -> Bool {
-  if is_dash(mark) {
+  if dashes.has(mark) {
     amount = unicode.split_prefix_where(after, c => unicode.category(c) is :currency_symbol).1
     return may_begin_number(before) and starts_with_digit(amount.strip_prefix(".") else amount)
   }
 
   if not starts_with_digit(after) { return false }
   if before is some(c) and unicode.is_digit(c) { return ".,:．，：".contains("{mark}") }
-  mark == '.' and (may_begin_number(before) or (before is some(c) and is_dash(c)))
+  mark == '.' and (may_begin_number(before) or (before is some(c) and dashes.has(c)))
 }
 
 fn may_begin_number(before: Char?) -> Bool {
   c = before else return true
-  c is ' ' | ',' | ';' | ':' | '"' | '\''
+  c is ',' | ';' | ':' | '"' | '\'' | '’'
     or unicode.category(c) is :open_punctuation | :initial_punctuation
 }
 
@@ -78,36 +77,41 @@ fn starts_with_digit(text: Str) -> Bool {
   text.chars.first() is some(c) and unicode.category(c) is :decimal_number | :other_number
 }
 
-// Each range of code points is its first and then its last.
-const dashes = unicode.property_ranges("Dash") else panic("no such property")
+// ## Labels that are nothing but marks
 
-const pauses_of_any_script =
-  unicode.property_ranges("Terminal_Punctuation") else panic("no such property")
+// These differ if their marks do, as "«" and "»" do. Each step here is only there to keep a pair
+// that an earlier rule refused, which is why it goes by the common pauses and dashes alone.
+fn marks_read_out(label: Str) -> Text {
+  // "’" is a twin of "'".
+  straightened = label.replace("’", "'")
+  words = unicode.words(straightened)
 
-// These are written for apostrophes, quotes and pauses too, though Unicode files them elsewhere.
-const other_apostrophes = "`´ʹʻʼʽ՚׳′ꞌ❛❜＇\u{2035}\u{ff40}"
-const other_quotes = "\u{2ba}\u{2ee}\u{5f4}\u{2033}\u{2036}\u{275d}\u{275e}\u{ff02}"
-const other_pauses = "·․‥⋯︐︑︓︔︙"
-const other_marks = other_apostrophes + other_quotes + other_pauses
+  // "(--)", "--." and "- --" are twins of "--", and the Greek U+0387 is a twin of "·".
+  runs = words.map(unwrapped).filter(run => not run.is_empty() and not is_single_dash(run))
+  if not runs.is_empty() { return unicode.name_key(runs.join(" ")) }
 
-// A quote, an apostrophe, a bracket, a pause, a hyphen or a dash, of any shape.
-fn is_mark(c: Char) -> Bool {
-  is_quote_or_bracket(c)
-    or is_common_pause(c)
-    or is_dash(c)
-    or is_among(pauses_of_any_script, c)
-    or other_marks.contains("{c}")
+  // "» ." is a twin of "»", and "?" of "…".
+  unicode.split_suffix_where(words.join(" "), c => pauses.common.has(c) or c == ' ').0
 }
 
-fn is_dash(c: Char) -> Bool { is_among(dashes, c) or c is '⁃' | '˗' }
-
-fn is_among(ranges: [Int], c: Char) -> Bool {
-  at = ranges.partition_point(code => code < Int(c))
-  at % 2 == 1 or ranges.get(at) == Int(c)
+fn unwrapped(word: Str) -> Text {
+  opened = unicode.split_prefix_where(word, is_quote_or_bracket).1
+  unicode.split_suffix_where(opened, c => is_quote_or_bracket(c) or pauses.common.has(c)).0
 }
+
+fn is_single_dash(run: Str) -> Bool {
+  run.char_count() == 1 and run.chars.all(c => dashes.common.has(c))
+}
+
+// ## Kinds of character
 
 fn is_invisible(c: Char) -> Bool {
   unicode.is_default_ignorable(c) or (unicode.category(c) is :control and not c.is_space())
+}
+
+// A quote, an apostrophe, a bracket, a pause, a hyphen or a dash, of any shape.
+fn is_mark(c: Char) -> Bool {
+  is_quote_or_bracket(c) or quote_lookalikes.has(c) or pauses.has(c) or dashes.has(c)
 }
 
 fn is_quote_or_bracket(c: Char) -> Bool {
@@ -116,4 +120,30 @@ fn is_quote_or_bracket(c: Char) -> Bool {
       | :final_punctuation
 }
 
-fn is_common_pause(c: Char) -> Bool { ".,;:?!…。、，；：？！،؛؟।".contains("{c}") }
+// These are written for apostrophes and quotes too, though Unicode files them elsewhere.
+const quote_lookalikes = chars_of("`´ʹʻʼʽ՚׳′ꞌ❛❜＇\u{2035}\u{ff40}")
+  + chars_of("\u{2ba}\u{2ee}\u{5f4}\u{2033}\u{2036}\u{275d}\u{275e}\u{ff02}")
+
+const pauses = Marks {
+  common: chars_of(".,;:?!…。、，；：？！،؛؟।"),
+  lookalikes: chars_of("·․‥⋯︐︑︓︔︙"),
+  ranges: unicode.property_ranges("Terminal_Punctuation") else panic("no such property"),
+}
+
+const dashes = Marks {
+  common: chars_of("-–—"),
+  lookalikes: chars_of("⁃˗"),
+  ranges: unicode.property_ranges("Dash") else panic("no such property"),
+}
+
+// One kind of mark. `ranges` has Unicode's own list of them, as the first and then the last code
+// point of each range.
+data Marks { common: List<Char>, lookalikes: List<Char>, ranges: List<Int> }
+
+fn Marks.has(self, c: Char) -> Bool {
+  if @common.has(c) or @lookalikes.has(c) { return true }
+  at = @ranges.partition_point(code => code < Int(c))
+  at % 2 == 1 or @ranges.get(at) == Int(c)
+}
+
+fn chars_of(text: Str) -> List<Char> { text.chars.list() }
