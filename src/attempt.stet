@@ -35,11 +35,20 @@ pub data Attempt {
   outcome: Outcome? = none,
 } where route.size <= max_moves and route.all(move => move.is_offered(content.page.jumps))
 
-// `moves_seen` is how many moves the learner's screen showed. That tells an outdated position even
-// if later moves have led back to the same item, and it gives away nothing about the page.
-pub fn Attempt.after_move(self, moves_seen: Int, move: Move, now: Moment) -> Attempt {
+// What a learner's screen says of itself when they move or give up.
+pub data Screen {
+  // How many moves it showed. That tells an *outdated position* even if later moves have led back
+  // to the same item, and it gives away nothing about the page.
+  moves_seen: Int,
+
+  // The moves that it offers. An *old screen*, which has outlasted its release, may lack one that
+  // the learner would be judged by.
+  buttons: [Move],
+}
+
+pub fn Attempt.after_move(self, screen: Screen, move: Move, now: Moment) -> Attempt {
   spec page = @content.page
-  claim succeeds == @accepts(moves_seen, move)
+  claim succeeds == @accepts_move(screen, move)
   claim if succeeds {
     result.route == @route + [move] and result.content == @content
   }
@@ -53,22 +62,15 @@ pub fn Attempt.after_move(self, moves_seen: Int, move: Move, now: Moment) -> Att
     (result.outcome is not none) == (moves.position_after(page, result.route) == page.target)
   }
 
-  if @turn().refusal_of_move(moves_seen, move) is some(why) { fail calls.invalid(why) }
+  if @turn().refusal_of_move(screen, move) is some(why) { fail calls.invalid(why) }
   route = @route + [move]
   has_arrived = end_of(@content.page, route) == @content.page.target
   outcome = if has_arrived { some(outcome_of(@content.page, route, true, now)) } else { none }
   Attempt { ..self, route, outcome }
 }
 
-pub spec fn Attempt.accepts(self, moves_seen: Int, move: Move) -> Bool {
-  @outcome is none
-    and moves_seen == @route.size
-    and move.is_offered(@content.page.jumps)
-    and @route.size < max_moves
-}
-
-pub fn Attempt.given_up(self, moves_seen: Int, now: Moment) -> Attempt {
-  claim succeeds == (@outcome is none and moves_seen == @route.size)
+pub fn Attempt.given_up(self, screen: Screen, now: Moment) -> Attempt {
+  claim succeeds == @accepts(screen)
   claim if succeeds {
     result.route == @route and result.outcome?.is_reached == false
   }
@@ -76,8 +78,23 @@ pub fn Attempt.given_up(self, moves_seen: Int, now: Moment) -> Attempt {
   claim if succeeds and @has_true_outcome() { result.has_true_outcome() }
   claim if succeeds { result.overran_target() == @overran_target() }
 
-  if @turn().refusal(moves_seen) is some(why) { fail calls.invalid(why) }
+  if @turn().refusal(screen) is some(why) { fail calls.invalid(why) }
   Attempt { ..self, outcome: outcome_of(@content.page, @route, false, now) }
+}
+
+// All that giving up needs. A move needs this too.
+pub spec fn Attempt.accepts(self, screen: Screen) -> Bool {
+  not screen.is_old(@content.page.jumps) and @outcome is none and screen.moves_seen == @route.size
+}
+
+pub spec fn Attempt.accepts_move(self, screen: Screen, move: Move) -> Bool {
+  @accepts(screen) and move.is_offered(@content.page.jumps) and @route.size < max_moves
+}
+
+fn Screen.is_old(self, jumps: Jumps) -> Bool {
+  claim result == any move: Move { move.is_offered(jumps) and not @buttons.has(move) }
+
+  not moves.offered(jumps).all(move => @buttons.has(move))
 }
 
 // A refusal is worded from this alone, so that it can't give the page away.
@@ -87,14 +104,21 @@ pub fn Attempt.turn(self) -> Turn {
   Turn { has_ended: @outcome is not none, moves_made: @route.size, jumps: @content.page.jumps }
 }
 
-pub fn Turn.refusal(self, moves_seen: Int) -> Text? {
+const ask_to_reload = "This page is out of date. Please reload it."
+
+pub fn Turn.refusal(self, screen: Screen) -> Text? {
+  claim if screen.is_old(@jumps) { result == ask_to_reload }
+
+  if screen.is_old(@jumps) { return ask_to_reload }
   if @has_ended { return "This attempt has already ended." }
-  if moves_seen == @moves_made { return none }
+  if screen.moves_seen == @moves_made { return none }
   "You had already moved on, perhaps in another window, so that press wasn't counted."
 }
 
-pub fn Turn.refusal_of_move(self, moves_seen: Int, move: Move) -> Text? {
-  if @refusal(moves_seen) is some(why) { return why }
+pub fn Turn.refusal_of_move(self, screen: Screen, move: Move) -> Text? {
+  claim if screen.is_old(@jumps) { result == ask_to_reload }
+
+  if @refusal(screen) is some(why) { return why }
   if not move.is_offered(@jumps) { return "{move.label} is switched off in this exercise." }
   if @moves_made < max_moves { return none }
   "This attempt has no room for more moves. Give up to see the shortest route."

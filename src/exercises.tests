@@ -1,5 +1,4 @@
 import test_tabs { css }
-import unicode
 import server/scenarios { TestClient, anonymous }
 import ./helpers { as_seen, invited, joined, library, play, publish, signed_in }
 

@@ -10,6 +10,7 @@ import server/scenarios {
 import ../share/moves { Move }
 import ../share/pretend_page { Jumps }
 import ./account
+import ./attempt { Screen }
 import ./exercises { Details, ShownExercise }
 import ./main
 import ./people
@@ -127,6 +128,9 @@ pub fn rewrite(tutor: TestClient, id: Str, details: Details) -> Reply {
 
 // A move or giving up says which buttons its screen has. With these, it's never an old screen.
 pub const every_button: List<Move> = Move.all
+
+// The same, for a test that calls an Attempt directly.
+pub fn screen_after(moves_seen: Int) -> Screen { Screen { moves_seen, buttons: every_button } }
 
 // Starts an attempt, makes these moves, and returns its number.
 pub fn walk(learner: TestClient, exercise_id: Str, route: [Move]) -> Int {

@@ -6,6 +6,7 @@ import server/private_rows { Private }
 import ../share/pretend_page { Item, Jumps, PretendPage, max_items, max_label_length }
 import ./access
 import ./attempt { Attempt, Outcome }
+import ./helpers { screen_after }
 import ./progress
 import ./state { Content, Exercise, State }
 
@@ -32,7 +33,7 @@ fn save_for_ann(edit db: State, number: Int, tried: Attempt) {
 fn long_history() -> State {
   var db = State {}
   db.exercises.insert("largest", largest_exercise())
-  ended = begun("largest").given_up(0, Moment.epoch())
+  ended = begun("largest").given_up(screen_after(0), Moment.epoch())
   for number in 1..=100 { save_for_ann(edit db, number, ended) }
   db
 }
@@ -63,10 +64,16 @@ test "suggestions hold neither the exercises' pages nor the attempts'" {
   var db = long_history()
   for number in 1..=100 { db.exercises.insert("more {number}", largest_exercise()) }
   for number in 97..=100 {
-    save_for_ann(edit db, number + 5, begun("more {number}").given_up(0, Moment.epoch()))
+    save_for_ann(
+      edit db,
+      number + 5,
+      begun("more {number}").given_up(screen_after(0), Moment.epoch()),
+    )
   }
 
-  missed = begun("deleted").after_move(0, :next_item, Moment.epoch()).given_up(1, Moment.epoch())
+  missed = begun("deleted")
+    .after_move(screen_after(0), :next_item, Moment.epoch())
+    .given_up(screen_after(1), Moment.epoch())
   save_for_ann(edit db, 101, missed)
 
   // Its page has been edited, so every one of her attempts is compared with it.
@@ -82,7 +89,7 @@ test "suggestions hold neither the exercises' pages nor the attempts'" {
 test "an attempt that was saved without the time of its end counts from when it began" {
   var db = long_history()
   started = Moment.epoch() + 1h
-  ended = begun("largest", started: started).after_move(0, :next_heading, started)
+  ended = begun("largest", started: started).after_move(screen_after(0), :next_heading, started)
   outcome = ended.outcome.map(it => Outcome { ..it, ended: none })
   save_for_ann(edit db, 1, Attempt { ..ended, outcome })
   expect progress.my_record(backend.fake_user("ann"), db).habits.sum(it => it.taken) == 1

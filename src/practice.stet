@@ -4,9 +4,8 @@ import calls
 import server/backend { Now, Tx, User }
 import server/private_rows { Private }
 import ../share/moves { Move }
-import ../share/pretend_page { Jumps }
 import ./access
-import ./attempt { Attempt, max_daily_attempts }
+import ./attempt { Attempt, Screen, max_daily_attempts }
 import ./attempt_view { ShownAttempt }
 import ./state { AttemptKey, State }
 
@@ -53,7 +52,7 @@ fn is_from_past_day(db: State, user: User, number: Int, now: Moment) -> Bool {
   access.opened(user, stored) is some(tried) and now < tried.started + 24h
 }
 
-// Returns whether the move reached the target. `buttons` are the moves that the screen offers.
+// Returns whether the move reached the target. `Screen` explains `moves_seen` and `buttons`.
 export mutation press(
   user: User,
   edit db: State,
@@ -64,22 +63,15 @@ export mutation press(
   buttons: List<Move>,
 ) -> Bool {
   spec was = saved(old db, user, number)
-  claim succeeds
-    == (was is some(tried)
-      and has_every_move(tried.content.page.jumps, buttons)
-      and tried.accepts(moves_seen, move))
-  claim if was is some(tried) and not has_every_move(tried.content.page.jumps, buttons) {
-    fails calls.CallError(refusal) and identical(refusal, calls.invalid(out_of_date))
-  }
-
-  claim if was is some(tried)
-      and has_every_move(tried.content.page.jumps, buttons)
-      and tried.turn().refusal_of_move(moves_seen, move) is some(why) {
+  spec shown = Screen { moves_seen, buttons }
+  claim succeeds == (was is some(tried) and tried.accepts_move(shown, move))
+  claim if was is some(tried) and tried.turn().refusal_of_move(shown, move) is some(why) {
     fails calls.CallError(refusal) and identical(refusal, calls.invalid(why))
   }
 
   claim if succeeds and was is some(tried) {
     saved(db, user, number) is some(later)
+      and carries_on(tried, later, now)
       and later.route == tried.route + [move]
       and result
         == (moves.position_after(later.content.page, later.route) == later.content.page.target)
@@ -88,8 +80,7 @@ export mutation press(
   claim db.attempts.differs_only_at(old db.attempts, (user.id, number))
 
   current = access.attempt_of(db, user, user.id, number)
-  if not has_every_move(current.content.page.jumps, buttons) { fail calls.invalid(out_of_date) }
-  moved = current.after_move(moves_seen, move, now)
+  moved = current.after_move(Screen { moves_seen, buttons }, move, now)
   db.attempts.put((user.id, number), Private(user.id, moved))
   moved.outcome is not none
 }
@@ -103,59 +94,37 @@ export mutation give_up(
   buttons: List<Move>,
 ) {
   spec was = saved(old db, user, number)
-  claim succeeds
-    == (was is some(tried)
-      and has_every_move(tried.content.page.jumps, buttons)
-      and tried.outcome is none
-      and moves_seen == tried.route.size)
-  claim if was is some(tried) and not has_every_move(tried.content.page.jumps, buttons) {
-    fails calls.CallError(refusal) and identical(refusal, calls.invalid(out_of_date))
-  }
-
-  claim if was is some(tried)
-      and has_every_move(tried.content.page.jumps, buttons)
-      and tried.turn().refusal(moves_seen) is some(why) {
+  spec shown = Screen { moves_seen, buttons }
+  claim succeeds == (was is some(tried) and tried.accepts(shown))
+  claim if was is some(tried) and tried.turn().refusal(shown) is some(why) {
     fails calls.CallError(refusal) and identical(refusal, calls.invalid(why))
   }
 
   claim if succeeds and was is some(tried) {
     saved(db, user, number) is some(later)
+      and carries_on(tried, later, now)
       and later.route == tried.route
       and later.outcome?.is_reached == false
-      and later.outcome?.ended == some(now)
-      and later.exercise_id == tried.exercise_id
-      and later.content == tried.content
-      and later.started == tried.started
-  }
-
-  // The store's rules rest on this.
-  claim if succeeds
-      and was is some(tried)
-      and tried.has_true_outcome()
-      and not tried.overran_target() {
-    saved(db, user, number) is some(later)
-      and later.has_true_outcome()
-      and not later.overran_target()
   }
 
   claim db.attempts.differs_only_at(old db.attempts, (user.id, number))
 
   current = access.attempt_of(db, user, user.id, number)
-  if not has_every_move(current.content.page.jumps, buttons) { fail calls.invalid(out_of_date) }
-  ended = current.given_up(moves_seen, now)
+  ended = current.given_up(Screen { moves_seen, buttons }, now)
   db.attempts.put((user.id, number), Private(user.id, ended))
 }
 
-const out_of_date = "This page is out of date. Please reload it."
+// ## What the claims mean
 
-// A screen that has outlasted its release may have no button for a move that the learner would be
-// judged by.
-fn has_every_move(jumps: Jumps, buttons: [Move]) -> Bool {
-  claim result == every move: Move {
-    if move.is_offered(jumps) { buttons.has(move) }
-  }
-
-  moves.offered(jumps).all(move => buttons.has(move))
+// What a move and giving up both keep true, which the proofs of the store's rules rest on.
+spec fn carries_on(tried: Attempt, later: Attempt, now: Moment) -> Bool {
+  later.exercise_id == tried.exercise_id
+    and later.content == tried.content
+    and later.started == tried.started
+    and (later.outcome is none or later.outcome?.ended == some(now))
+    and if tried.has_true_outcome() and not tried.overran_target() {
+      later.has_true_outcome() and not later.overran_target()
+    }
 }
 
 spec fn saved(db: State, user: User, number: Int) -> Attempt? {

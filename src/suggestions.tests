@@ -8,8 +8,8 @@ import ../share/pretend_page { DrawnPage, Jumps, PretendPage }
 import ./attempt { Attempt }
 import ./exercises { Details }
 import ./helpers {
-  as_seen, every_button, give_up_after, invited, joined, play, publish, rewrite, signed_in,
-  two_items, walk,
+  as_seen, every_button, give_up_after, invited, joined, play, publish, rewrite, screen_after,
+  signed_in, two_items, walk,
 }
 import ./progress
 import ./state { Content, Exercise }
@@ -128,7 +128,7 @@ fn after_finishing(pages: [DrawnPage]) -> State {
     (exercise_id, exercise) = ("{index} finished", published(drawn.page()))
     var tried = Attempt { exercise_id, content: exercise.content, started: Moment.epoch() }
     for done in 0..exercise.content.page.target {
-      tried = tried.after_move(done, :next_item, tried.started)
+      tried = tried.after_move(screen_after(done), :next_item, tried.started)
     }
 
     db.exercises.insert(exercise_id, exercise)
