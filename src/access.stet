@@ -113,10 +113,15 @@ pub fn number_under_way(db: State, user: User, exercise_id: Str) -> Int? {
   db.attempts.all_with_key(it => it.under_way, (exercise_id, user.id)).keys().last()?.1
 }
 
-// Whether the user may be told about the shortest route of an exercise that now has this page. A
-// learner has to have finished or given up there, and not on a page that has been edited since.
+// Who may be told about the shortest route of an exercise that now has this page. A learner has to
+// have finished or given up there, and not on a page that has been edited since.
+pub spec fn may_know(db: State, user: User, exercise_id: Str, page: PretendPage) -> Bool {
+  user.role >= Role.tutor.rank() or has_ended_on(db, user, exercise_id, page)
+}
+
+// Works that out from the user's own attempts at the exercise.
 pub fn may_know_route(db: State, user: User, exercise_id: Str, page: PretendPage) -> Bool {
-  claim result == (user.role >= Role.tutor.rank() or has_ended_on(db, user, exercise_id, page))
+  claim result == may_know(db, user, exercise_id, page)
 
   if is_tutor(user) { return true }
   keys = db.attempts.all_with_key(it => it.by_exercise, (exercise_id, user.id)).keys()
@@ -140,7 +145,7 @@ spec fn is_own_at(db: State, user: User, key: AttemptKey, exercise_id: Str) -> B
     and opened(user, stored)?.exercise_id == exercise_id
 }
 
-pub spec fn has_ended_on(db: State, user: User, exercise_id: Str, page: PretendPage) -> Bool {
+spec fn has_ended_on(db: State, user: User, exercise_id: Str, page: PretendPage) -> Bool {
   any key: AttemptKey {
     is_own_at(db, user, key, exercise_id)
       and db.attempts.row(key) is some(stored)

@@ -104,7 +104,7 @@ test "suggestions tell a learner nothing about a page that she hasn't ended" wit
         ),
       )
       if is_under_way { _ = walk(ann, id, []) }
-      expect ann.send(Server.progress.my_record()).suggestions.map(it => (it.jump, it.exercise_id))
+      expect ann.send(Server.progress.my_record()).suggestions.map(it => (it.skill, it.exercise_id))
         == [("Next heading", finished_id), ("Next link", finished_id)]
       try_to_add_exercise(ann)
       accept_invitations(ann)

@@ -323,16 +323,16 @@ fn Learner.compare_reports(self, tutor: TestClient, published: Page?) {
 
   // There are too few actions to fill the 20 places, which progress.tests does.
   counted = @tries.filter(it => it.has_ended and it.taken.size + it.passed.size > 0)
-  expect record.habits.map(it => it.jump) == habit_names
+  expect record.habits.map(it => it.skill) == habit_names
   for habit in record.habits {
-    taken = counted.sum(it => it.times_taken(habit.jump))
-    missed = counted.sum(it => it.times_missed(habit.jump))
+    taken = counted.sum(it => it.times_taken(habit.skill))
+    missed = counted.sum(it => it.times_missed(habit.skill))
     expect (habit.taken, habit.missed, habit.standing is :neglected)
       == (taken, missed, missed > taken)
   }
 
-  neglected = record.habits.filter(it => it.standing is :neglected).map(it => it.jump)
-  expect for_tutor.suggestions.map(it => (copy it.jump, it.figures.uses, it.figures.moves))
+  neglected = record.habits.filter(it => it.standing is :neglected).map(it => it.skill)
+  expect for_tutor.suggestions.map(it => (copy it.skill, it.figures.uses, it.figures.moves))
     == (published?.trains(neglected) else [])
 
   for index, tried in @tries {

@@ -1,11 +1,11 @@
 // How a learner is getting on.
 import fields
+import json { Json }
 import server/backend { User }
 import ../share/recent { recent_attempts }
 import ./access
 import ./attempt { Attempt, Outcome }
 import ./habits { Skill, Total }
-import ./roles { Role }
 import ./state { State }
 import ./suggestions { Suggestion }
 
@@ -18,10 +18,11 @@ pub data Offer { key id: Text, title: Text, instructions: Text, is_under_way: Bo
 
 pub type Standing = neglected | used | not_needed
 
-// `jump` is the skill's label.
-pub data Habit { jump: Text, standing: Standing, taken: Int, missed: Int }
+// `skill` is the skill's label. It's sent as "jump", which is the name that open tabs expect.
+pub data Habit { skill: Text, standing: Standing, taken: Int, missed: Int }
 
 pub Habit is fields.Fields
+pub Habit is Json { skill as "jump" }
 
 pub data AttemptRow { number: Int, title: Text, started: Moment, score: Score }
 
@@ -50,13 +51,6 @@ pub fn record_of(db: State, user: User, learner_id: Str) -> Record {
     any skill: Skill { suggestions.is_true(db, user, skill, named) }
   }
 
-  // Being named tells of an exercise's route, so a learner reads only of routes that she has seen.
-  claim succeeds and every named in result.suggestions {
-    user.role >= Role.tutor.rank()
-      or (db.exercises.row(named.exercise_id) is some(saved)
-        and access.has_ended_on(db, user, named.exercise_id, saved.content.page))
-  }
-
   attempts = access.attempts_by(db, user, learner_id, (number, tried) => {
     AttemptRow {
       number,
@@ -67,7 +61,10 @@ pub fn record_of(db: State, user: User, learner_id: Str) -> Record {
   })
 
   found = habits_of(db, user, learner_id)
-  neglected = Skill.all.filter(skill => found[Int(skill)].standing is :neglected)
+  neglected = Skill.all.filter(skill => {
+    found.any(habit => habit.skill == skill.label and habit.standing is :neglected)
+  })
+
   Record {
     habits: found,
     suggestions: neglected.flat_map(skill => suggestions.for_skill(db, user, skill)),
@@ -84,7 +81,7 @@ fn habits_from(outcomes: [Outcome]) -> List<Habit> {
   spec tallies = outcomes.flat_map(outcome => outcome.tallies)
   claim result.size == Skill.all.size
   claim every i, skill in Skill.all {
-    result[i].jump == skill.label
+    result[i].skill == skill.label
       and result[i].taken == habits.times_taken(tallies, skill)
       and result[i].missed == habits.times_missed(tallies, skill)
   }
@@ -94,7 +91,7 @@ fn habits_from(outcomes: [Outcome]) -> List<Habit> {
   }
 
   habits.total(outcomes.flat_map(outcome => outcome.tallies)).map(total => Habit {
-    jump: total.skill.label,
+    skill: total.skill.label,
     standing: standing_of(total),
     taken: total.taken,
     missed: total.missed,

@@ -1,11 +1,11 @@
 // Which exercises train a jump, for a learner who neglects it. Even an exercise's name or place in
 // a line tells of its shortest route, so they're picked from those whose route the reader may know.
+import json { Json }
 import server/backend { User }
-import ../share/pretend_page { PretendPage, max_items }
+import ../share/pretend_page { max_items }
 import ../share/shortest
 import ./access
 import ./habits { Skill }
-import ./roles { Role }
 import ./state { State }
 
 const max_suggestions = 3
@@ -13,8 +13,10 @@ const max_suggestions = 3
 // How many of the shortest route's moves are the jump, and how many moves it has.
 pub data Figures { uses: Int, moves: Int }
 
-// `jump` is the skill's label.
-pub data Suggestion { jump: Text, exercise_id: Text, title: Text, figures: Figures }
+// `skill` is the skill's label, as in a Habit, and is sent under the same name.
+pub data Suggestion { skill: Text, exercise_id: Text, title: Text, figures: Figures }
+
+pub Suggestion is Json { skill as "jump" }
 
 pub fn for_skill(db: State, user: User, skill: Skill) -> List<Suggestion> {
   claim succeeds and every named in result { is_true(db, user, skill, named) }
@@ -27,7 +29,7 @@ fn suggestion(db: State, user: User, skill: Skill, id: Str) -> Suggestion {
   content = access.exercise_to_practice(db, user, id).content
   route = shortest.route(content.page)
   figures = Figures { uses: habits.uses_in(route, skill), moves: route.size }
-  Suggestion { jump: skill.label, exercise_id: id, title: content.title, figures }
+  Suggestion { skill: skill.label, exercise_id: id, title: content.title, figures }
 }
 
 // The ids of the published exercises that use a skill most often. Ties go to the oldest.
@@ -45,6 +47,9 @@ fn best_for_training(db: State, user: User, skill: Skill, limit: Size) -> List<T
     }
   }
 
+  // The index is read for one count of uses at a time, since a proof can't follow a walk over rows
+  // that each have several keys. A shortest route has no more moves than its page has items, so
+  // the count starts there.
   var ids = List<Text>()
   for uses in reverse 1..max_items + 1 {
     invariant every id in ids { times_trained(db, user, id, skill) >= uses }
@@ -58,6 +63,7 @@ fn best_for_training(db: State, user: User, skill: Skill, limit: Size) -> List<T
   ids
 }
 
+// The oldest of those that use the skill exactly so often.
 fn first_to_use(db: State, user: User, skill: Skill, uses: Int, limit: Int) -> List<Text> {
   require uses > 0 and limit >= 0
   claim result.size <= limit
@@ -75,6 +81,9 @@ fn first_to_use(db: State, user: User, skill: Skill, uses: Int, limit: Int) -> L
 
   keys = db.exercises.all_with_key(it => it.by_training, (Int(skill), uses)).keys()
   known = keys.filter(id => is_known(db, user, id))
+
+  // These three show that no exercise is lost on the way: the index has it, it passes the filter,
+  // and so it's in `known`.
   prove every id: Text {
     if times_trained(db, user, id, skill) == uses { keys.has(id) }
   }
@@ -87,6 +96,7 @@ fn first_to_use(db: State, user: User, skill: Skill, uses: Int, limit: Int) -> L
     if times_trained(db, user, id, skill) == uses { known.has(id) }
   }
 
+  // And this, that they're still oldest first, so cutting the list drops only the newest.
   prove every j in 0..known.size {
     every i in 0..j { known[i] < known[j] }
   }
@@ -96,7 +106,7 @@ fn first_to_use(db: State, user: User, skill: Skill, uses: Int, limit: Int) -> L
 
 fn is_known(db: State, user: User, id: Text) -> Bool {
   claim result
-    == (db.exercises.row(id) is some(saved) and may_know(db, user, id, saved.content.page))
+    == (db.exercises.row(id) is some(saved) and access.may_know(db, user, id, saved.content.page))
 
   db.exercises.read(id, saved => access.may_know_route(db, user, id, saved.content.page)) == true
 }
@@ -108,12 +118,8 @@ spec fn times_trained(db: State, user: User, id: Text, skill: Skill) -> Int {
   claim 0 <= result <= max_items
 
   saved = db.exercises.row(id) else return 0
-  if not (saved.is_published and may_know(db, user, id, saved.content.page)) { return 0 }
+  if not (saved.is_published and access.may_know(db, user, id, saved.content.page)) { return 0 }
   habits.times_used(shortest.route(saved.content.page), skill)
-}
-
-spec fn may_know(db: State, user: User, id: Text, page: PretendPage) -> Bool {
-  user.role >= Role.tutor.rank() or access.has_ended_on(db, user, id, page)
 }
 
 // An id sorts after those that were made before it.
@@ -128,8 +134,8 @@ pub spec fn is_true(db: State, user: User, skill: Skill, named: Suggestion) -> B
   saved = db.exercises.row(named.exercise_id) else return false
   route = shortest.route(saved.content.page)
   saved.is_published
-    and may_know(db, user, named.exercise_id, saved.content.page)
-    and named.jump == skill.label
+    and access.may_know(db, user, named.exercise_id, saved.content.page)
+    and named.skill == skill.label
     and named.title == saved.content.title
     and habits.times_used(route, skill) > 0
     and named.figures.uses == habits.times_used(route, skill)

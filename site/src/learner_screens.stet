@@ -45,9 +45,9 @@ view NeglectedJumps(habits: [Habit]) {
     <span class="badge success">"None"</span>
   } else {
     <ul class="neglected">
-      for habit in neglected(habits) key habit.jump {
+      for habit in neglected(habits) key habit.skill {
         <li>
-          <span class="badge warning">{habit.jump}</span>
+          <span class="badge warning">{habit.skill}</span>
           " missed {habit.missed} of {habit.missed + habit.taken}"
         </li>
       }

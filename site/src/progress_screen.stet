@@ -27,17 +27,17 @@ pub fn neglected(habits: [Habit]) -> List<Habit> {
 
 // `learner_id` is none if the record is the user's own.
 pub view RecordSections(record: Record, learner_id: Text? = none) {
-  live to_practice = neglected(record.habits).map(habit => habit.jump)
+  live to_practice = neglected(record.habits).map(habit => habit.skill)
 
   <section>
     <h2>"Jumps"</h2>
     if not @to_practice.is_empty() {
       <p class="alert warning">"Worth practicing: {words.listed(@to_practice)}."</p>
       <ul class="suggestions">
-        for jump in @to_practice {
+        for skill in @to_practice {
           <SuggestionLine
-            jump={jump}
-            suggested={record.suggestions.filter(it => it.jump == jump)}
+            skill={skill}
+            suggested={record.suggestions.filter(it => it.skill == skill)}
             is_own={learner_id is none}
           />
         }
@@ -52,9 +52,9 @@ pub view RecordSections(record: Record, learner_id: Text? = none) {
   </section>
 }
 
-view SuggestionLine(jump: Str, suggested: [Suggestion], is_own: Bool) {
+view SuggestionLine(skill: Str, suggested: [Suggestion], is_own: Bool) {
   <li>
-    "{jump}: "
+    "{skill}: "
     if suggested.is_empty() { "no exercise to suggest" }
     for index, exercise in suggested key exercise.exercise_id {
       if index > 0 {
@@ -81,12 +81,12 @@ pub view ShortcutNote() {
 
 view HabitTable(habits: List<Habit>) {
   live columns = [
-    data_table.column("jump", "Jump"),
+    data_table.column("skill", "Jump"),
     data_table.column("standing", "Habit"),
     data_table.column("taken", "Shortcuts taken"),
     data_table.column("missed", "Shortcuts missed"),
   ]
-  live table = data_table.table(habits, habit => habit.jump, @columns)
+  live table = data_table.table(habits, habit => habit.skill, @columns)
 
   <data_table.Table table={@table} label="Jumps" class="habits">
     view cell(habit, field) {
