@@ -116,86 +116,14 @@ pub State is saved_state.Stored {
   // This runs after every change, whichever mutation, job or sign-up made it. If a rule is broken,
   // nothing is saved. state.tests breaks each on purpose.
   fn rules(before: State, after: State, edit tx: saved_state.Tx) {
-    State { names, exercises, attempts } = after
+    // A new table won't compile until it's listed here, as a reminder to give it rules.
+    State { names: _, exercises: _, attempts: _ } = after
 
-    only_own_name = names.all_changes(before.names, (member_id, _, _) => member_id == tx.user_id)
-    tx.guard_rule(
-      "only a tutor can set someone else's name",
-      only_own_name or tx.role >= Role.tutor.rank(),
-    )
-
-    by_tutor = exercises.all_changes(before.exercises, (_, _, _) => tx.role >= Role.tutor.rank())
-    kept_by_tutor = tx.keeps_rule("only a tutor writes exercises", by_tutor)
-    proved require kept_by_tutor
-
-    by_author = exercises.all_old_rows(before.exercises, exercise => {
-      exercise.author_id == tx.user_id or tx.role >= Role.admin.rank()
-    }) and exercises.all_new_values(before.exercises, it => it.author_id, id => id == tx.user_id)
-
-    kept_by_author = tx.keeps_rule("only its author or an admin changes an exercise", by_author)
-    proved require kept_by_author
-
-    is_clear = exercises.all_changes(before.exercises, (_, _, new_row) => {
-      saved = new_row else return true
-      not saved.is_published or sound.has_clear_target(saved.content.page)
-    })
-
-    kept_is_clear =
-      tx.keeps_rule("a target isn't published beside one that sounds the same", is_clear)
-    proved require kept_is_clear
-
-    by_learner = attempts.all_changes(before.attempts, (key, _, new_row) => {
-      key.0 == tx.user_id and new_row?.owner == tx.user_id
-    })
-
-    kept_by_learner =
-      tx.keeps_rule("only its learner changes an attempt, and nobody removes one", by_learner)
-    proved require kept_by_learner
-
-    reader = private_rows.read_as(tx.user_id)
-    in_order = attempts.all_changes(before.attempts, (_, old_row, new_row) => {
-      later = new_row?.read(reader) else return false
-      if old_row is none { return is_fresh_start(before, later, tx.role) }
-      old_row?.read(reader) is some(earlier) and goes_on_from(earlier, later, tx.now)
-    })
-
-    kept_in_order =
-      tx.keeps_rule("an attempt starts afresh, and grows a move at a time until it ends", in_order)
-    proved require kept_in_order
-
-    one_at_a_time = attempts.all_changes(before.attempts, (_, old_row, new_row) => {
-      if old_row is not none { return true }
-      started = new_row?.read(reader) else return false
-      before.attempts.count_by(it => it.under_way, (started.exercise_id, tx.user_id)) == 0
-    })
-
-    kept_one_at_a_time =
-      tx.keeps_rule("a learner has one attempt under way at each exercise", one_at_a_time)
-    proved require kept_one_at_a_time
-
-    // Attempts are numbered in order, so it's enough to look at the one that's a day's limit back.
-    is_paced = attempts.all_changes(before.attempts, (key, old_row, new_row) => {
-      if old_row is not none { return true }
-      key.1 == before.attempts.count_under(tx.user_id) + 1
-        and new_row?.read(reader)?.started == some(tx.now)
-        and match before.attempts.get((tx.user_id, key.1 - max_daily_attempts))?.read(reader) {
-          some(earlier) => earlier.started + 24h <= tx.now
-          none => true
-        }
-    })
-
-    kept_is_paced = tx.keeps_rule("nobody starts more than a day's attempts in 24 hours", is_paced)
-    proved require kept_is_paced
-
-    // This isn't an invariant, so that old tallies can stay if the idea of a shortcut changes.
-    is_tallied = attempts.all_changes(before.attempts, (_, _, new_row) => {
-      later = new_row?.read(reader) else return false
-      outcome = later.outcome else return true
-      outcome.tallies == habits.of_route(later.content.page, later.route)
-    })
-
-    kept_is_tallied = tx.keeps_rule("an attempt's tallies are those of its route", is_tallied)
-    proved require kept_is_tallied
+    name_rules(before, after, edit tx)
+    exercise_rules(before, after, edit tx)
+    attempt_rules(before, after, edit tx)
+    new_attempt_rules(before, after, edit tx)
+    ended_attempt_rules(before, after, edit tx)
 
     // No mutation can break what `invariants` tests.
     if not tx.skips_proof {
@@ -214,19 +142,61 @@ pub State is saved_state.Stored {
   }
 }
 
-spec fn State.is_valid(self) -> Bool {
-  every key: AttemptKey {
-    if @attempts.row(key) is some(stored) { ends_truly(stored) }
-  }
+// ## The rules for each change
+
+fn name_rules(before: State, after: State, edit tx: saved_state.Tx) {
+  only_own_name =
+    after.names.all_changes(before.names, (member_id, _, _) => member_id == tx.user_id)
+  tx.guard_rule(
+    "only a tutor can set someone else's name",
+    only_own_name or tx.role >= Role.tutor.rank(),
+  )
 }
 
-fn ends_truly(stored: Private<Attempt>) -> Bool {
-  stored.read(private_rows.read_as(stored.owner)) is some(saved)
-    and saved.has_true_outcome()
-    and not saved.overran_target()
+fn exercise_rules(before: State, after: State, edit tx: saved_state.Tx) {
+  by_tutor =
+    after.exercises.all_changes(before.exercises, (_, _, _) => tx.role >= Role.tutor.rank())
+  kept_by_tutor = tx.keeps_rule("only a tutor writes exercises", by_tutor)
+  proved require kept_by_tutor
+
+  by_author = after.exercises.all_old_rows(before.exercises, exercise => {
+    exercise.author_id == tx.user_id or tx.role >= Role.admin.rank()
+  })
+    and after.exercises.all_new_values(before.exercises, it => it.author_id, id => id == tx.user_id)
+
+  kept_by_author = tx.keeps_rule("only its author or an admin changes an exercise", by_author)
+  proved require kept_by_author
+
+  is_clear = after.exercises.all_changes(before.exercises, (_, _, new_row) => {
+    saved = new_row else return true
+    not saved.is_published or sound.has_clear_target(saved.content.page)
+  })
+
+  kept_is_clear =
+    tx.keeps_rule("a target isn't published beside one that sounds the same", is_clear)
+  proved require kept_is_clear
 }
 
-pub proof fn new_state_is_valid() { claim State {}.is_valid() }
+fn attempt_rules(before: State, after: State, edit tx: saved_state.Tx) {
+  by_learner = after.attempts.all_changes(before.attempts, (key, _, new_row) => {
+    key.0 == tx.user_id and new_row?.owner == tx.user_id
+  })
+
+  kept_by_learner =
+    tx.keeps_rule("only its learner changes an attempt, and nobody removes one", by_learner)
+  proved require kept_by_learner
+
+  reader = private_rows.read_as(tx.user_id)
+  in_order = after.attempts.all_changes(before.attempts, (_, old_row, new_row) => {
+    later = new_row?.read(reader) else return false
+    if old_row is none { return is_fresh_start(before, later, tx.role) }
+    old_row?.read(reader) is some(earlier) and goes_on_from(earlier, later, tx.now)
+  })
+
+  kept_in_order =
+    tx.keeps_rule("an attempt starts afresh, and grows a move at a time until it ends", in_order)
+  proved require kept_in_order
+}
 
 fn is_fresh_start(db: State, started: Attempt, role: Int) -> Bool {
   exercise = db.exercises.get(started.exercise_id) else return false
@@ -245,3 +215,60 @@ fn goes_on_from(earlier: Attempt, later: Attempt, now: Moment) -> Bool {
     and later.route[..earlier.route.size] == earlier.route
     and (later.outcome is none or later.outcome?.ended == now)
 }
+
+fn new_attempt_rules(before: State, after: State, edit tx: saved_state.Tx) {
+  reader = private_rows.read_as(tx.user_id)
+  one_at_a_time = after.attempts.all_changes(before.attempts, (_, old_row, new_row) => {
+    if old_row is not none { return true }
+    started = new_row?.read(reader) else return false
+    before.attempts.count_by(it => it.under_way, (started.exercise_id, tx.user_id)) == 0
+  })
+
+  kept_one_at_a_time =
+    tx.keeps_rule("a learner has one attempt under way at each exercise", one_at_a_time)
+  proved require kept_one_at_a_time
+
+  // Attempts are numbered in order, so it's enough to look at the one that's a day's limit back.
+  is_paced = after.attempts.all_changes(before.attempts, (key, old_row, new_row) => {
+    if old_row is not none { return true }
+    key.1 == before.attempts.count_under(tx.user_id) + 1
+      and new_row?.read(reader)?.started == some(tx.now)
+      and match before.attempts.get((tx.user_id, key.1 - max_daily_attempts))?.read(reader) {
+        some(earlier) => earlier.started + 24h <= tx.now
+        none => true
+      }
+  })
+
+  kept_is_paced = tx.keeps_rule("nobody starts more than a day's attempts in 24 hours", is_paced)
+  proved require kept_is_paced
+}
+
+fn ended_attempt_rules(before: State, after: State, edit tx: saved_state.Tx) {
+  reader = private_rows.read_as(tx.user_id)
+
+  // This isn't an invariant, so that old tallies can stay if the idea of a shortcut changes.
+  is_tallied = after.attempts.all_changes(before.attempts, (_, _, new_row) => {
+    later = new_row?.read(reader) else return false
+    outcome = later.outcome else return true
+    outcome.tallies == habits.of_route(later.content.page, later.route)
+  })
+
+  kept_is_tallied = tx.keeps_rule("an attempt's tallies are those of its route", is_tallied)
+  proved require kept_is_tallied
+}
+
+// ## What is true of every saved row
+
+spec fn State.is_valid(self) -> Bool {
+  every key: AttemptKey {
+    if @attempts.row(key) is some(stored) { ends_truly(stored) }
+  }
+}
+
+fn ends_truly(stored: Private<Attempt>) -> Bool {
+  stored.read(private_rows.read_as(stored.owner)) is some(saved)
+    and saved.has_true_outcome()
+    and not saved.overran_target()
+}
+
+pub proof fn new_state_is_valid() { claim State {}.is_valid() }
