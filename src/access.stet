@@ -1,22 +1,44 @@
-// Who may see and do what. Queries and mutations get their rows from these functions, and don't
-// test the user themselves.
+// Who may see and do what. Queries and mutations get their rows and their answers from these
+// functions, and don't test the user themselves. Stet's library adds tests of its own in
+// people.stet, whose exports take `Staff`.
 //
 // Each row has a whole page in it, so a list keeps only what its caller's `describe` makes of a
 // row.
 import calls
-import server/backend { User }
+import server/backend { Staff, User }
+import server/members { Member }
 import server/private_rows { Private }
 import ../share/pretend_page { PretendPage }
-import ./attempt { Attempt, Outcome }
+import ./attempt { Attempt }
 import ./roles { Role }
 import ./state { database, AttemptKey, Exercise, State }
 
-fn is_tutor(user: User) -> Bool { user.role >= Role.tutor.rank() }
+pub fn is_tutor(user: User) -> Bool { user.role >= Role.tutor.rank() }
+pub fn is_admin(user: User) -> Bool { user.role >= Role.admin.rank() }
 
 pub fn check_tutor(user: User) {
   claim succeeds == (user.role >= Role.tutor.rank())
 
   if not is_tutor(user) { fail calls.forbidden("That's only for tutors.") }
+}
+
+// ## Accounts
+
+// Whether to offer the buttons that change this account. It's the library that refuses a change.
+pub fn may_change_account(staff: Staff, member: Member) -> Bool {
+  member.role < staff.role
+    or (member.role == staff.role and staff.role >= Role.admin.rank() and member.id != staff.id)
+}
+
+// Inviting anyone but a learner gives out a role.
+pub fn check_may_invite(rank: Int, invited_as: Role) {
+  check_at_least(rank, if invited_as is :learner { :tutor } else { :admin })
+}
+
+pub fn check_may_give_roles(staff: Staff) { check_at_least(staff.role, :admin) }
+
+fn check_at_least(rank: Int, least: Role) {
+  if rank < least.rank() { fail calls.forbidden("You aren't allowed to do that.") }
 }
 
 // ## Learners
@@ -51,7 +73,7 @@ pub fn exercise(db: State, user: User, id: Str) -> Exercise {
 }
 
 pub fn may_change(user: User, saved: Exercise) -> Bool {
-  saved.author_id == user.id or user.role >= Role.admin.rank()
+  saved.author_id == user.id or is_admin(user)
 }
 
 pub fn exercise_to_change(db: State, user: User, id: Str) -> Exercise {
@@ -175,65 +197,6 @@ pub fn attempts_by<T: Owned>(
   describe: fn(Int, Attempt) -> T,
 ) -> List<T> {
   describe_each(db, user, db.attempts.all().under(learner_id).reversed().keys(), describe)
-}
-
-// The outcomes of a learner's last attempts to end that took or missed a shortcut.
-pub fn latest_outcomes(db: State, user: User, learner_id: Str, limit: Int) -> List<Outcome> {
-  claim every outcome in result { is_outcome_of(db, user, learner_id, outcome) }
-  claim every outcome in result { shows_habit(outcome) }
-  claim every key in last_to_end(db, learner_id, limit) {
-    if outcome_at(db, user, key) is some(outcome) { result.has(outcome) }
-  }
-
-  var outcomes = List<Outcome>()
-  keys = last_to_end(db, learner_id, limit)
-  for done, key in keys {
-    invariant every found in outcomes { is_outcome_of(db, user, learner_id, found) }
-    invariant every found in outcomes { shows_habit(found) }
-    invariant every earlier in keys[..done] {
-      if outcome_at(db, user, earlier) is some(found) { outcomes.has(found) }
-    }
-
-    if db.attempts.read(key, stored => copy opened(user, stored)?.outcome) is some(some(outcome)) {
-      outcomes.push(outcome)
-    }
-  }
-
-  outcomes
-}
-
-fn last_to_end(db: State, learner_id: Str, limit: Int) -> List<AttemptKey> {
-  claim every key in result { key.0 == learner_id and earns_place(db, key) }
-  claim result.size <= max(limit, 0)
-
-  // No attempt that has earned a place is left out while there's one free.
-  claim every key: AttemptKey {
-    if key.0 == learner_id and earns_place(db, key) and result.size < limit { result.has(key) }
-  }
-
-  db.attempts.all_by(it => it.for_habits).under(learner_id).reversed().limit(limit).keys()
-}
-
-spec fn earns_place(db: State, key: AttemptKey) -> Bool {
-  db.attempts.row(key) is some(stored)
-    and stored.read(private_rows.read_as(stored.owner))?.outcome is some(outcome)
-    and shows_habit(outcome)
-}
-
-spec fn shows_habit(outcome: Outcome) -> Bool {
-  any tally in outcome.tallies { tally.taken > 0 or tally.missed > 0 }
-}
-
-spec fn outcome_at(db: State, user: User, key: AttemptKey) -> Outcome? {
-  opened(user, try db.attempts.row(key))?.outcome
-}
-
-spec fn is_outcome_of(db: State, user: User, learner_id: Str, outcome: Outcome) -> Bool {
-  any key: AttemptKey {
-    key.0 == learner_id
-      and db.attempts.row(key) is some(stored)
-      and opened(user, stored)?.outcome == outcome
-  }
 }
 
 fn describe_each<T: Owned>(

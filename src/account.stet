@@ -1,7 +1,7 @@
 // Signing in, and a user's own account.
 import calls
 import server/backend { Password, Session, User }
-import ./roles { Role }
+import ./access
 import ./state { database, State }
 
 pub type UserName = state.UserName
@@ -10,8 +10,8 @@ pub fn name_of(db: State, user_id: Str) -> Text { db.names.get(user_id) else "" 
 
 export query my_name(user: User, db: State) -> Text { name_of(db, user.id) }
 
-export query is_tutor(user: User) -> Bool { user.role >= Role.tutor.rank() }
-export query is_admin(user: User) -> Bool { user.role >= Role.admin.rank() }
+export query is_tutor(user: User) -> Bool { access.is_tutor(user) }
+export query is_admin(user: User) -> Bool { access.is_admin(user) }
 
 // Accounts come only by invitation. This tells that to a page from an earlier release, which may
 // still be open with its form to join.

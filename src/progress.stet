@@ -5,6 +5,7 @@ import server/backend { User }
 import ../share/recent { recent_attempts }
 import ./access
 import ./attempt { Attempt, Outcome }
+import ./counted
 import ./habits { Skill, Total }
 import ./state { State }
 import ./suggestions { Suggestion }
@@ -74,7 +75,7 @@ pub fn record_of(db: State, user: User, learner_id: Str) -> Record {
 
 // An attempt that's under way is left out, since its misses would hint at the shortest route.
 pub fn habits_of(db: State, user: User, learner_id: Str) -> List<Habit> {
-  habits_from(access.latest_outcomes(db, user, learner_id, recent_attempts))
+  habits_from(counted.latest_outcomes(db, user, learner_id, recent_attempts))
 }
 
 fn habits_from(outcomes: [Outcome]) -> List<Habit> {
