@@ -15,7 +15,7 @@ import ./people
 import ./practice
 
 // This fails if a user can see or change what's another's, or use what's only for staff. It finds
-// each export by itself. If the app is meant to share something, list that here.
+// each export by itself, and the list has those that are meant for everyone.
 test "each route keeps users apart" with scenarios {
   set_time_limit(5m)
   access_test.run(play, set_up_users, [
@@ -167,7 +167,7 @@ fn accept_invitations(learner: TestClient) {
   }
 }
 
-// List what a lower role may use after `except`, so that a route that's added later is refused too.
+// What a tutor may use comes after `except`, so that a route that's added later is refused too.
 const only_for_admins = """
   /_calls/people/* except /_calls/people/list /_calls/people/invite /_calls/people/withdraw
   /_calls/people/set_disabled
