@@ -4,35 +4,46 @@ import widgets/shortcuts { Command }
 import ../../share/moves { Move }
 import ../../share/pretend_page { Jumps }
 
-// These are NVDA's keys for the same moves. The levels' keys are in `level_jump_for`.
-table keys_for(move: Move) -> Str {
-  :previous_item    => "up"
-  :next_item        => "down"
-  :previous_heading => "shift+h"
-  :next_heading     => "h"
-  :previous_link    => "shift+k"
-  :next_link        => "k"
-  :previous_field   => "shift+f"
-  :next_field       => "f"
-  else              => ""
+// The widgets know a shortcut by what it types. What Shift with a digit types depends on the
+// keyboard, so they can't name that, and a digit is read and drawn here.
+type MoveKey = shortcut(shortcuts.Keys) | digit(number: Int, with_shift: Bool)
+
+// These are NVDA's keys for the same moves.
+table key_for(move: Move) -> MoveKey {
+  :previous_item    => :shortcut("up")
+  :next_item        => :shortcut("down")
+  :previous_heading => :shortcut("shift+h")
+  :next_heading     => :shortcut("h")
+  :previous_link    => :shortcut("shift+k")
+  :next_link        => :shortcut("k")
+  :previous_field   => :shortcut("shift+f")
+  :next_field       => :shortcut("f")
+  :previous_level_1 => :digit(1, with_shift: true)
+  :next_level_1     => :digit(1, with_shift: false)
+  :previous_level_2 => :digit(2, with_shift: true)
+  :next_level_2     => :digit(2, with_shift: false)
+  :previous_level_3 => :digit(3, with_shift: true)
+  :next_level_3     => :digit(3, with_shift: false)
+  :previous_level_4 => :digit(4, with_shift: true)
+  :next_level_4     => :digit(4, with_shift: false)
+  :previous_level_5 => :digit(5, with_shift: true)
+  :next_level_5     => :digit(5, with_shift: false)
+  :previous_level_6 => :digit(6, with_shift: true)
+  :next_level_6     => :digit(6, with_shift: false)
 }
 
 fn commands(jumps: Jumps) -> List<Command<Move>> {
-  moves.offered(jumps)
-    .filter(move => move.level is none)
-    .map(move => Command { id: move, label: move.label, keys: keys_for(move) })
+  moves.offered(jumps).filter_map(move => {
+    :shortcut(keys) = key_for(move) else return none
+    Command { id: move, label: move.label, keys }
+  })
 }
 
-fn level_jumps(jumps: Jumps) -> List<Move> {
-  moves.offered(jumps).filter(move => move.level is not none)
-}
-
-// A level's digit goes forward, and Shift with that key goes back. A Command knows a key by what it
-// types, which for these depends on the keyboard, so this goes by the key's place if it can.
-fn level_jump_for(key: KeyEvent, jumps: Jumps) -> Move? {
+// This goes by the key's place if it can, and not by what it types.
+fn move_for_digit(key: KeyEvent, jumps: Jumps) -> Move? {
   if key.ctrl or key.alt or key.meta { return none }
-  digit = try (key.code.strip_prefix("Digit") else key.key).to_int()
-  level_jumps(jumps).first_where(move => move.level == digit and move.is_forward != key.shift)
+  number = try (key.code.strip_prefix("Digit") else key.key).to_int()
+  moves.offered(jumps).first_where(move => key_for(move) == :digit(number, with_shift: key.shift))
 }
 
 // The keys only work while the focus is in here, so that a stray letter elsewhere costs no move.
@@ -44,7 +55,7 @@ pub view MovePad(jumps: Jumps, on.move: Move) {
     role="group"
     aria-label="Moves"
     on.keydown={
-      move = level_jump_for(event, jumps) else @listener.press(event, commands(jumps)) else return
+      move = move_for_digit(event, jumps) else @listener.press(event, commands(jumps)) else return
       event.prevent_default()
       if not event.repeat { on.move(move) }
     }
@@ -61,15 +72,13 @@ pub view MovePad(jumps: Jumps, on.move: Move) {
   </div>
 }
 
-// The widgets have no way to name Shift with a digit, so a level's keys only borrow their look.
 view MoveKeys(move: Move) {
-  if move.level is some(level) {
-    <kbd class="shortcut">
-      if not move.is_forward { <kbd>"Shift"</kbd>" " }
-      <kbd>"{level}"</kbd>
+  match key_for(move) {
+    :shortcut(keys) => <shortcuts.KeyCaps keys={keys}/>
+    :digit(number, with_shift) => <kbd class="shortcut">
+      if with_shift { <kbd>"Shift"</kbd>" " }
+      <kbd>"{number}"</kbd>
     </kbd>
-  } else {
-    <shortcuts.KeyCaps keys={keys_for(move)}/>
   }
 }
 
@@ -88,13 +97,10 @@ pub view KeyHelp(jumps: Jumps) {
     <p>
       "These work while the focus is on a move's button. Switch your screen reader to its focus mode first, or it will use them itself."
     </p>
-    <shortcuts.Sheet commands={commands(jumps)}/>
-    if not level_jumps(jumps).is_empty() {
-      <dl class="shortcuts">
-        for move in level_jumps(jumps) key move {
-          <div><dt>{move.label}</dt><dd><MoveKeys move={move}/></dd></div>
-        }
-      </dl>
-    }
+    <dl class="shortcuts">
+      for move in moves.offered(jumps) key move {
+        <div><dt>{move.label}</dt><dd><MoveKeys move={move}/></dd></div>
+      }
+    </dl>
   </details>
 }

@@ -1,5 +1,5 @@
 fn pressed(key: Str, code: Str, shift: Bool = false) -> Move? {
-  level_jump_for(KeyEvent { key, code, shift }, Jumps { level_2: true, level_3: true })
+  move_for_digit(KeyEvent { key, code, shift }, Jumps { level_2: true, level_3: true })
 }
 
 test "Shift with a level's key goes back, whatever symbol that types" {
@@ -17,3 +17,10 @@ test "a digit from the keypad or the screen works, but the keypad's arrows aren'
 }
 
 expect pressed("@", "Quote", shift: true) is none
+
+test "each level's key is its own digit, and Shift goes back" {
+  for move in Move.all {
+    level = move.level else continue
+    expect key_for(move) == :digit(level, with_shift: not move.is_forward)
+  }
+}
