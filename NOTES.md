@@ -39,9 +39,8 @@ Saved data:
 ## Other rules
 Exercises:
 
-- A page has at most 150 items of 200 characters each.
 - A heading may have a level from 1 to 6, written `heading 2: Sport` or `h2: Sport`, in either case, with or without the space. The editor gives back the first form. Levels may come in any order. Any other level, even `h02`, or a level on another kind of item, is refused with its line's number.
-- README.md says when a target has a *twin*. That's checked when a page is written, edited or published, so a twin that's already published stays so. These are the finer points:
+- README.md says when a target has a *twin*. That's checked when a page is written, edited or published, so a twin that's already published stays so. Marks of any shape count, wherever they stand. These are the finer points:
   - A number's own marks are a point, comma or colon between two digits, and a point or a minus that begins it, as in `.5`, `-5` and `-$5`. A dash of any shape there is the same minus. One that joins, as in `Covid-19` or `9-5`, is a space. `<` and `>` are symbols, and not brackets.
   - Items that are nothing but marks differ if their marks do, apart from pauses at the end. So `«` and `»` differ, and `?` and `…` are twins. Quotes or brackets around a run such as `--` don't count either.
   - Two headings with the same words differ only if both have levels and those differ. `heading: Level 2 parking` and `h2: Parking` are twins too, since only a pause tells them apart.
@@ -51,7 +50,6 @@ Exercises:
 Moving:
 
 - A learner has at most one attempt under way at each exercise, and starting again continues it. An attempt starts at the top of the page, just before the first item.
-- An attempt has at most 1,000 moves. Nobody can start more than 500 attempts in 24 hours, but they can still continue one that's under way.
 - A press that finds nothing, such as Next heading after the last heading, leaves the learner where they were and still counts.
 - A tutor can let jumps wrap around the ends of the page. Next item and Previous item never wrap.
 - Each level is switched on by itself, whatever "By heading" says, and all six start off. One that's on adds a Previous and a Next button after the others, lowest level first, whether or not the page has such a heading.
@@ -67,10 +65,8 @@ Habits and results:
 
 - A jump is a *shortcut* where it starts a shortest route to the target, and neither Next item nor Previous item does. A learner *neglects* a jump if they missed more of its shortcuts than they took.
 - A shortcut counts once in an attempt, however long the learner walked beside it. It isn't missed if they took that jump in the end, while it still saved a move. A move that's just as good misses nothing, but doesn't undo an earlier miss. If two jumps would have done, only the one that the app's shortest route would take is missed.
-- Shortcuts are judged with the whole page known, so sensible exploring can count as a miss. The figures are for a tutor to read, and aren't a grade.
 - The shortcuts of all six levels add up into two habits, "Previous heading by level" and "Next heading by level", which are listed after Next heading. A jump by level never counts as taking Next heading or Previous heading.
 - "Worth practicing" lists the neglected jumps with the most missed first, and ties in the order of the table of habits. Each has a line, in that order, which suggests up to three exercises or says "no exercise to suggest". Those whose shortest route now uses the jump most often come first, and ties go to the first written. "1 of 3 moves" says how many of that route's moves are the jump, and how many it has. A learner's titles start or continue an attempt, and stay listed during it. A tutor's are picked from all that are published, and lead to the exercise.
 - A learner may try again after seeing the answer. Those tries count towards their habits too, so the tutor is shown each learner's first try beside their best. The best is the one with the fewest extra moves, even if the page has been edited since.
-- One site is one school. Every learner gets every published exercise, and every tutor sees every learner's routes. There are no classes.
 - Tutors can practice too, even on drafts. They're left out of the lists of learners and of results, and so is a learner while they're disabled.
 - A table of up to 25 rows opens with no count or paging buttons. Once "Rows per page" has been changed, they stay however short it gets.

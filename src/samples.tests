@@ -37,3 +37,21 @@ test "a tutor loads the samples once, and learners get them in order" with scena
     ]
   })
 }
+
+test "the example in README.md runs as shown" with scenarios, test_tabs {
+  play(() => {
+    tab = signed_in("admin").open_tab("/")
+    for label in ["Exercises", "Publish six sample exercises", "Practice"] { tab.click(label) }
+    tab.click("Start The town library")
+    expect tab.is_visible("Your target is the text “Saturday, 10 am to 4 pm”")
+    for (label, times) in [("Next item", 1), ("Next heading", 3), ("Next item", 2)] {
+      for _ in 0..times { tab.click(label) }
+    }
+
+    expect tab.texts(css("h1")) == ["Target reached in 6 moves. The shortest route takes 5."]
+    expect tab.texts(css(".directions li")) == [
+      "Next heading 3 times, to the heading “Opening hours”.",
+      "Next item twice, to the text “Saturday, 10 am to 4 pm”.",
+    ]
+  })
+}
