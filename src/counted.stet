@@ -22,7 +22,8 @@ pub fn latest_outcomes(db: State, user: User, learner_id: Str, limit: Int) -> Li
       if outcome_at(db, user, earlier) is some(found) { outcomes.has(found) }
     }
 
-    if db.attempts.read(key, stored => copy access.opened(user, stored)?.outcome) is some(some(outcome)) {
+    if db.attempts.read(key, stored => copy access.opened(user, stored)?.outcome)
+        is some(some(outcome)) {
       outcomes.push(outcome)
     }
   }
